@@ -1,0 +1,101 @@
+// A quarrel, and how one is read from CSV.
+import csv
+import printf
+import unicode
+import ./amounts { Amount, Split }
+
+pub data Item { label: Text, left: Amount, right: Amount }
+
+pub fn Item.split(self) -> Split { amounts.split(@left, @right) }
+
+// `left` and `right` are the neighbors' names.
+pub data Quarrel { title: Text, left: Text, right: Text, items: List<Item> }
+
+// Panics if the figures add up to more than an Amount, which `parse` refuses.
+pub fn Quarrel.totals(self) -> Split {
+  amounts.add_up(@items.map(item => item.split())) else panic("the total was checked when read")
+}
+
+pub type Problem =
+  | not_utf8
+  | bad_csv(csv.ParseError)
+  | wrong_cell_count(line: Int, count: Int)
+  | no_names
+  | same_names
+  | no_label(line: Int)
+  | bad_figure(line: Int, cell: Text)
+  | no_items
+  | total_too_large
+
+pub fn Problem.message(self) -> Text {
+  match self {
+    :not_utf8 => "the input isn't UTF-8"
+    :bad_csv(error) => "line {error.line}: {error.kind.message()}"
+    :wrong_cell_count(line, count) =>
+      "line {line}: expected 3 cells, a label and one for each neighbor, but found {count}"
+    :no_names => "the first line has to name the quarrel and both neighbors, as in Chores,Ann,Bob"
+    :same_names => "the two neighbors need different names"
+    :no_label(line) => "line {line}: the item needs a label"
+    :bad_figure(line, cell) =>
+      "line {line}: '{cell}' isn't a plain number from 0 to a trillion, with at most 6 decimals"
+    :no_items => "there's nothing to hang: add a line such as Dishes,30,25"
+    :total_too_large => "the figures add up to more than a trillion: give them in larger units"
+  }
+}
+
+// Reads a row of headings, and then a row for each item.
+pub fn parse(input: [u8]) -> Quarrel {
+  text = input.utf8() else fail Problem.not_utf8
+  rows = read_rows(text) catch e { fail Problem.bad_csv(e) }
+  heading = rows.first() else fail Problem.no_names
+  (title, left, right) = heading.three_cells()
+
+  // Two numbers are an item whose heading was forgotten, and it mustn't vanish from the chart.
+  is_item = left.to_float() is not none and right.to_float() is not none
+  if is_item or is_invisible(left) or is_invisible(right) { fail Problem.no_names }
+  if left == right { fail Problem.same_names }
+
+  items = rows[1..].map(row => row.item())
+  if items.is_empty() { fail Problem.no_items }
+  if amounts.add_up(items.map(item => item.split())) is none { fail Problem.total_too_large }
+
+  Quarrel { title, left, right, items }
+}
+
+type Row { line: Int, cells: List<Text> }
+
+// Leaves out the rows that have nothing in them.
+fn read_rows(text: Str) -> List<Row> {
+  separator = csv.guess_separator(text)
+  leniency = csv.Leniency { quotes: :allow_bare, trim_around_quotes: true }
+  strict = csv.repair(text, separator, leniency)
+  var reader = csv.reader(strict, separator), rows = List<Row>()
+  while reader.next() {
+    cells = reader.row.map(cell => printable(cell))
+    if cells.any(cell => not cell.is_empty()) { rows.push(Row { line: reader.line, cells }) }
+  }
+
+  rows
+}
+
+fn Row.three_cells(self) -> (Text, Text, Text) {
+  [label, left, right] = @cells else fail Problem.wrong_cell_count(@line, @cells.size)
+  (label, left, right)
+}
+
+fn Row.item(self) -> Item {
+  (label, left, right) = @three_cells()
+  if is_invisible(label) { fail Problem.no_label(@line) }
+  Item { label, left: @figure(left), right: @figure(right) }
+}
+
+fn Row.figure(self, cell: Str) -> Amount {
+  amounts.parse(cell) else fail Problem.bad_figure(@line, cell)
+}
+
+// Returns the cell as one line of single-spaced words, with nothing that could steer a terminal.
+fn printable(cell: Str) -> Text { printf.replace_control_chars(unicode.words(cell).join(" ")) }
+
+fn is_invisible(text: Str) -> Bool {
+  unicode.words(text).all(word => unicode.display_width(word) == 0)
+}

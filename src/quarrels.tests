@@ -1,0 +1,31 @@
+const one = 1_000_000
+
+test "reads the headings and the items" {
+  input = each(
+    "Chores,Ann,Bob\nDishes,3,2.5\n",
+    "\u{feff}Chores, Ann, Bob\r\n\r\n  \r\n,,\r\n Dishes , 3 , \"2.50\"",
+    "Chores\tAnn\tBob\nDishes\t3\t2.5\n",
+    "Chores | Ann | Bob\nDishes | 3 | 2.5\n",
+    "Chores;Ann;Bob\nDishes;3;2.5\n",
+  )
+  items: List<Item> = [Item { label: "Dishes", left: 3 * one, right: 2_500_000 }]
+  expect parse(input) == Quarrel { title: "Chores", left: "Ann", right: "Bob", items }
+}
+
+fn label_of(cell: Str) -> Text { parse(",Ann,Bob\n{cell},1,2").items[0].label }
+
+expect label_of("\"Pots,\n  pans\"") == "Pots, pans"
+expect label_of("12\" pizza") == "12\" pizza"
+expect label_of("a;b;c;d") == "a;b;c;d"
+expect label_of("\u{1b}[2Jboo") == "\u{fffd}[2Jboo"
+
+expect parse([0xff]) fails Problem.not_utf8
+expect parse(each("", "Dishes,3,2\nCat,1,1", "Chores,,Bob\nCat,1,1")) fails Problem.no_names
+expect parse("Chores,Ann,Ann\nCat,1,1") fails Problem.same_names
+expect parse("Chores,Ann,Bob\n") fails Problem.no_items
+expect parse("Chores,Ann,Bob\n\nCat,1") fails Problem.wrong_cell_count(3, 2)
+expect parse("Chores,Ann,Bob\nCat,1,000,2") fails Problem.wrong_cell_count(2, 4)
+expect parse("Chores,Ann,Bob\n\u{200b},1,2") fails Problem.no_label(2)
+expect parse("Chores,Ann,Bob\nCat,1,-2") fails Problem.bad_figure(2, "-2")
+expect parse("Chores,Ann,Bob\n\"Cat,1,2") fails Problem.bad_csv(_)
+expect parse("Chores,Ann,Bob\nCat,1e12,0\nDog,0,1") fails Problem.total_too_large
