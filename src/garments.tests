@@ -1,0 +1,46 @@
+import ./scales { max_panes }
+
+// Draws each pane as its color's initial.
+fn sketch(garment: Garment) -> Text {
+  var rows = List.filled(garment.height, List.filled(garment.width, "."))
+  for pane in garment.panes { rows[pane.spot.row][pane.spot.column] = pane.glass.name[..1] }
+  rows.map(row => row.join("")).join("\n")
+}
+
+test "a near miss is a violet shirt with one red cuff" {
+  expect sketch(sew(Panes { ruby: 3, violet: 31 })) == """
+    ..vvv.vvv..
+    .rvvvvvvvv.
+    rr.vvvvv.vv
+    ...vvvvv...
+    ...vvvvv...
+    """
+}
+
+test "a sock has its color at the top" {
+  expect sketch(sew(Panes { violet: 6, blue: 2 })) == """
+    bb..
+    vv..
+    vvvv
+    """
+}
+
+test "at every size, each pane has a spot of its own, and the garment is in one piece" {
+  size = each(0..=max_panes)
+  garment = sew(each(Panes { violet: size }, Panes { ruby: size }))
+  expect sketch(garment).count("v") + sketch(garment).count("r") == size
+
+  var joined = garment.panes.first_items(1).map(pane => pane.spot), next = 0
+  while next < joined.size {
+    from = joined[next]
+    for pane in garment.panes {
+      distance = (pane.spot.column - from.column).abs() + (pane.spot.row - from.row).abs()
+      if distance == 1 { joined.push_unique(pane.spot) }
+    }
+
+    next += 1
+  }
+
+  expect joined.size == size
+  expect size == 0 or joined.any(spot => spot.row == 0)
+}
