@@ -1,0 +1,46 @@
+// Breaks text into rows, losing none of it.
+import unicode
+import unicode/wrapping
+
+// Fills rows up to `width` columns. A longer word has a row to itself, and is only broken if it's
+// wider than `max_width`.
+pub fn wrap(text: Str, width: Int, max_width: Int) -> List<Text> {
+  if text.is_empty() { return [] }
+
+  rows = wrapping.at_spaces(text, F64(width), word => F64(unicode.display_width(word)))
+  rows.flat_map(row => break_word(row, max_width))
+}
+
+fn break_word(word: Str, max_width: Int) -> List<Text> {
+  var pieces = List<Text>(), piece = ""
+  for character in characters(word, max_width) {
+    if unicode.display_width(piece + character) > max_width { pieces.push(replace(edit piece, "")) }
+    piece.add(character)
+  }
+
+  pieces.push(piece)
+  pieces
+}
+
+// Returns the characters that a person sees, taking apart any that no row could hold.
+fn characters(word: Str, max_width: Int) -> List<Text> {
+  unicode.graphemes(word).list().flat_map(grapheme => {
+    if unicode.display_width(grapheme) <= max_width { return List.filled(1, Text(grapheme)) }
+    grapheme.char_list().map(part => "{part}")
+  })
+}
+
+pub fn widest(rows: [Text]) -> Int { rows.map(row => unicode.display_width(row)).max() else 0 }
+
+expect wrap("Taking out the bins", 10, 12) == ["Taking out", "the bins"]
+expect wrap("a dishwasherful", 5, 13) == ["a", "dishwasherful"]
+expect wrap("洗濯物を干す", 5, 5) == ["洗濯", "物を", "干す"]
+expect wrap("e\u{301}e\u{301}e\u{301}", 2, 2) == ["e\u{301}e\u{301}", "e\u{301}"]
+expect widest(wrap("\u{1100}".repeat(9), 4, 4)) == 4
+
+test "every row fits, and nothing but spaces is lost" (words: List<Text>) {
+  text = unicode.words(words.join(" ")).join(" ")
+  rows = wrap(text, 4, 6)
+  expect widest(rows) <= 6
+  expect rows.join("").replace(" ", "") == text.replace(" ", "")
+}

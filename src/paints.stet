@@ -1,0 +1,40 @@
+// The chart's colors, as numbers in the 256-color palette that nearly every terminal has.
+import ./amounts { Glass }
+
+// The scenery has no red, blue or violet in it, so that those always stand for figures.
+pub table Scenery | code: u8 {
+  sky             | 234
+  lead            | 16
+  stone           | 238
+  mortar          | 236
+  trim            | 246
+  ground          | 235
+  rope            | 180
+  peg             | 222
+  shutter         | 29
+  slat            | 22
+  lamplight       | 222
+  sun             | 220
+  chalk           | 255
+  faint           | 246
+}
+
+pub table Shade | ruby: u8 | violet: u8 | blue: u8 {
+  beam          | 88       | 55         | 19
+  deep          | 124      | 92         | 26
+  rich          | 160      | 129        | 27
+  bright        | 197      | 135        | 33
+  glowing       | 204      | 177        | 39
+  lettering     | 204      | 177        | 75
+}
+
+pub type Paint = scenery(Scenery) | tinted(Glass, Shade)
+
+pub fn Paint.code(self) -> u8 {
+  match self {
+    :scenery(scenery) => scenery.code
+    :tinted(:ruby, shade) => shade.ruby
+    :tinted(:violet, shade) => shade.violet
+    :tinted(:blue, shade) => shade.blue
+  }
+}

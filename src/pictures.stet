@@ -1,0 +1,58 @@
+// A grid of character cells to draw on.
+import unicode
+import ./amounts { Glass }
+import ./paints { Paint, Scenery, Shade }
+
+// A label is one `words` cell, and a `covered` cell for each of its other columns.
+pub type Mark = stroke(Char) | pane(Glass) | words(Text) | covered
+
+pub data Cell { mark: Mark, ink: Paint, paper: Paint }
+
+pub data Picture { width: Size, rows: List<List<Cell>> = [] }
+
+pub fn Picture.height(self) -> Int { @rows.size }
+
+pub fn Picture.middle(self) -> Int { @width / 2 }
+
+// Adds empty rows at the bottom, and returns the first of them.
+pub fn Picture.add_rows(edit self, count: Size, paper: Scenery) -> Int {
+  blank = Cell { mark: :stroke(' '), ink: :scenery(paper), paper: :scenery(paper) }
+  @rows.grow_by(count, List.filled(@width, blank))
+  @rows.size - count
+}
+
+// Draws characters that are one column wide each. With no `paper`, the background stays as it is.
+pub fn Picture.draw(
+  edit self,
+  column: Int,
+  row: Int,
+  strokes: Str,
+  ink: Paint,
+  paper: Paint? = none,
+) {
+  for at, stroke in strokes.char_list() {
+    edit cell = @rows[row][column + at]
+    cell = Cell { mark: :stroke(stroke), ink, paper: paper else cell.paper }
+  }
+}
+
+pub fn Picture.set_pane(edit self, column: Int, row: Int, glass: Glass, shade: Shade) {
+  @rows[row][column] = Cell {
+    mark: :pane(glass),
+    ink: :scenery(:lead),
+    paper: :tinted(glass, shade),
+  }
+}
+
+// Writes a label, whose characters may be of any width.
+pub fn Picture.write(edit self, column: Int, row: Int, text: Str, ink: Paint) {
+  for at in 0..unicode.display_width(text) {
+    edit cell = @rows[row][column + at]
+    cell.mark = if at == 0 { :words(text) } else { :covered }
+    cell.ink = ink
+  }
+}
+
+pub fn Picture.write_centered(edit self, center: Int, row: Int, text: Str, ink: Paint) {
+  @write(center - unicode.display_width(text) / 2, row, text, ink)
+}
