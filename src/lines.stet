@@ -2,13 +2,16 @@
 import ./amounts { Amount }
 import ./quarrels { Item }
 
+// Any nearer the middle than this, and it would be hard to see which side an item is on.
+pub const min_distance = 3
+
 fn gap(item: Item) -> Amount { (item.right - item.left).abs() }
 
 // Returns how many columns each item hangs to the right of the middle, so a negative number is to
 // the left. The gaps are spaced by rank and not by size, or one huge gap would crowd all the others
 // into the middle.
 pub fn offsets(items: [Item], reach: u16) -> List<Int> {
-  require reach >= 1
+  require reach >= min_distance
   claim result.size == items.size
   claim every i, item in items { result[i].sign() == (item.right - item.left).sign() }
   claim every offset in result { offset.abs() <= reach }
@@ -19,13 +22,13 @@ pub fn offsets(items: [Item], reach: u16) -> List<Int> {
 }
 
 fn offset_among(sorted_gaps: [Amount], item: Item, reach: u16) -> Int {
-  require reach >= 1
+  require reach >= min_distance
 
   if item.left == item.right { return 0 }
   rank = sorted_gaps.partition_point(size => size <= gap(item))
   if rank == 0 { panic("the item's own gap is in the list") }
 
-  distance = (rank * reach).ceil_div(sorted_gaps.size)
+  distance = min_distance + rank * (reach - min_distance) / sorted_gaps.size
   if item.left > item.right { -distance } else { distance }
 }
 

@@ -2,11 +2,11 @@ fn items_of(figures: [(u8, u8)]) -> List<Item> {
   figures.map(((left, right)) => Item { label: "", left, right })
 }
 
-expect offsets(items_of([(9, 8), (5, 5), (0, 200), (1, 3), (8, 9)]), 12) == [-4, 0, 12, 8, 4]
+expect offsets(items_of([(9, 8), (5, 5), (0, 200), (1, 3), (8, 9)]), 12) == [-6, 0, 12, 9, 6]
 
 test "a wider gap never hangs nearer the middle" (figures: List<(u8, u8)>, spare: u8) {
   items = items_of(figures)
-  placed = offsets(items, u16(spare) + 1)
+  placed = offsets(items, u16(spare) + min_distance)
   for i, narrow in items {
     for j, wide in items {
       if gap(narrow) <= gap(wide) { expect placed[i].abs() <= placed[j].abs() }

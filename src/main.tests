@@ -10,7 +10,7 @@ fn with_tool(scene: fn()) {
 test "reads a file or standard input" with scenarios {
   with_tool(() => {
     from_file = run_command("chores.csv")
-    expect from_file.exit_code == 0 and from_file.stdout.contains("29 shared")
+    expect from_file.exit_code == 0 and from_file.stdout.contains("30 > 25")
     expect run_command("", input: chores) == from_file
     expect run_command("-", input: chores) == from_file
   })

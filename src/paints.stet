@@ -38,3 +38,15 @@ pub fn Paint.code(self) -> u8 {
     :tinted(:blue, shade) => shade.blue
   }
 }
+
+// Returns the shade of a pane that gets `light`, from 0 to 20. Old glass is uneven, so the pane's
+// place moves that up or down a little.
+pub fn glass_shade(light: Int, column: Int, row: Int) -> Shade {
+  flaw = (column * column * 3 + row * row * 5 + column * row * 7 + column) % 7 - 3
+  match light + flaw {
+    ..=5 => :deep
+    6..=11 => :rich
+    12..=17 => :bright
+    else => :glowing
+  }
+}

@@ -1,0 +1,146 @@
+// The lines between the houses, and the garments and labels that hang on them.
+import ./amounts
+import ./garments { Garment, Pane }
+import ./labels
+import ./lines { Span }
+import ./paints { Shade }
+import ./pictures { Picture }
+import ./quarrels { Item }
+import ./scales { Scale }
+
+const label_width = 12
+const max_word_width = 21
+
+// The columns at each end of a line that its pulley or hook takes up.
+const fitting_width = 2
+
+type Hanging { item: Item, garment: Garment, label: List<Text>, offset: Int = 0 }
+
+fn Hanging.width(self) -> Int {
+  max(@garment.width, max(labels.widest(@label), figures_width(@item)))
+}
+
+// The garment, then its label, then a row for the figures.
+fn Hanging.height(self) -> Int { @garment.height + @label.size + 1 }
+
+fn Hanging.span(self) -> Span {
+  start = @offset - @width() / 2
+  Span { start, end: start + @width() }
+}
+
+fn figures_width(item: Item) -> Int {
+  amounts.format(item.left).size + " = ".size + amounts.format(item.right).size
+}
+
+pub type Wash { hangings: List<Hanging> }
+
+pub fn Wash.new(items: [Item], scale: Scale) -> Wash {
+  hangings = items.map(item => Hanging {
+    item,
+    garment: garments.sew(scales.measure(item.split(), scale)),
+    label: labels.wrap(item.label, label_width, max_word_width),
+  })
+
+  Wash { hangings }
+}
+
+// The columns between a wall and the nearest place that an item can be centered on.
+fn Wash.margin(self) -> Int {
+  fitting_width + (@hangings.map(hanging => hanging.width()).max() else 0) / 2
+}
+
+// The least room that the wash needs between the walls.
+pub fn Wash.min_width(self) -> Int { 2 * (@margin() + lines.min_distance) + 1 }
+
+// Adds the lines below what's there. The pulley line comes first, and takes two extra rows.
+pub fn Wash.draw(self, edit picture: Picture, wall_width: Int) {
+  for index, line in @arrange(u16(picture.middle() - wall_width - @margin())) {
+    rope_row = if index == 0 {
+      draw_pulley_line(edit picture, wall_width)
+    } else {
+      draw_extra_line(edit picture, wall_width)
+    }
+
+    _ = picture.add_rows((line.map(hanging => hanging.height()).max() else 0) + 1, :sky)
+    for hanging in line { hanging.draw(edit picture, rope_row) }
+  }
+}
+
+// Returns what hangs on each line.
+fn Wash.arrange(self, reach: u16) -> List<List<Hanging>> {
+  offsets = lines.offsets(@hangings.map(hanging => hanging.item), reach)
+  var placed = List.filled_by(offsets.size, at => Hanging { ..@hangings[at], offset: offsets[at] })
+  placed.sort_by_int(hanging => hanging.span().start)
+
+  var arranged = List<List<Hanging>>()
+  for at, line in lines.assign(placed.map(hanging => hanging.span())) {
+    arranged.grow_to(line + 1, [])
+    arranged[line].push(placed[at])
+  }
+
+  arranged
+}
+
+// Returns the row of the lower strand, which the wash hangs from.
+fn draw_pulley_line(edit picture: Picture, wall_width: Int) -> Int {
+  top = picture.add_rows(3, :sky)
+  inner_width = picture.width - 2 * (wall_width + fitting_width)
+  strand = "─".repeat(inner_width)
+  picture.draw(wall_width + 1, top, "╭{strand}╮", :scenery(:rope))
+  picture.draw(picture.middle(), top, "◆", :scenery(:peg))
+  picture.draw(wall_width, top + 1, "━◉{" ".repeat(inner_width)}◉━", :scenery(:trim))
+  picture.draw(wall_width + 1, top + 2, "╰{strand}╯", :scenery(:rope))
+  top + 2
+}
+
+fn draw_extra_line(edit picture: Picture, wall_width: Int) -> Int {
+  row = picture.add_rows(1, :sky)
+  strand = "─".repeat(picture.width - 2 * (wall_width + fitting_width))
+  picture.draw(wall_width, row, "━○{strand}○━", :scenery(:trim))
+  picture.draw(wall_width + fitting_width, row, strand, :scenery(:rope))
+  row
+}
+
+fn Hanging.draw(self, edit picture: Picture, rope_row: Int) {
+  center = picture.middle() + @offset
+  left = center - @garment.width / 2
+  for column in peg_columns(@garment) { picture.draw(left + column, rope_row, "╥", :scenery(:peg)) }
+
+  for pane in @garment.panes {
+    picture.set_pane(
+      left + pane.spot.column,
+      rope_row + 1 + pane.spot.row,
+      pane.glass,
+      glow(@garment, pane),
+    )
+  }
+
+  label_row = rope_row + 1 + @garment.height
+  for at, text in @label {
+    picture.write_centered(center, label_row + at, text, :scenery(:chalk))
+  }
+
+  draw_figures(edit picture, center, label_row + @label.size, @item)
+}
+
+// An item that's too small for a single pane still gets a peg.
+fn peg_columns(garment: Garment) -> [Int; 2] {
+  top = garment.panes.filter(pane => pane.spot.row == 0).map(pane => pane.spot.column)
+  [top.min() else 0, top.max() else 0]
+}
+
+// The light is strongest through the middle of a garment, and no two panes are quite alike.
+fn glow(garment: Garment, pane: Pane) -> Shade {
+  across = (2 * pane.spot.column + 1 - garment.width).abs() * 10 / garment.width
+  down = (2 * pane.spot.row + 1 - garment.height).abs() * 10 / garment.height
+  paints.glass_shade(20 - across - down, pane.spot.column, pane.spot.row)
+}
+
+fn draw_figures(edit picture: Picture, center: Int, row: Int, item: Item) {
+  left = amounts.format(item.left)
+  sign = if item.left > item.right { ">" } else if item.left < item.right { "<" } else { "=" }
+  start = center - figures_width(item) / 2
+  picture.write(start, row, left, :tinted(:ruby, :lettering))
+  picture.draw(start + left.size + 1, row, sign, :scenery(:faint))
+  picture.write(start + left.size + 3, row, amounts.format(item.right), :tinted(:blue, :lettering))
+}
