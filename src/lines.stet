@@ -1,74 +1,126 @@
-// Where each item hangs: how far from the middle, and on which line.
-import ./amounts { Amount }
+// Where each item hangs: on which line, and how far from the middle. An offset is a number of
+// columns to the right of the middle, so a negative one is to the left.
 import ./quarrels { Item }
 
 // Any nearer the middle than this, and it would be hard to see which side an item is on.
 pub const min_distance = 3
 
-fn gap(item: Item) -> Amount { (item.right - item.left).abs() }
+// Items start at least this far out, if there's room, so that the two sides can share a line.
+const roomy_distance = 8
 
-// Returns how many columns each item hangs to the right of the middle, so a negative number is to
-// the left. The gaps are spaced by rank and not by size, or one huge gap would crowd all the others
-// into the middle.
+// Returns the offset that each item would have on an empty line. The gaps are spaced by rank and
+// not by size, or one huge gap would crowd all the others into the middle.
 pub fn offsets(items: [Item], reach: u16) -> List<Int> {
   require reach >= min_distance
   claim result.size == items.size
   claim every i, item in items { result[i].sign() == (item.right - item.left).sign() }
   claim every offset in result { offset.abs() <= reach }
 
-  var gaps = items.map(gap).filter(size => size > 0).sorted()
+  var gaps = items.map(item => item.gap()).filter(gap => gap > 0).sorted()
   gaps.dedup()
   items.map(item => offset_among(gaps, item, reach))
 }
 
-fn offset_among(sorted_gaps: [Amount], item: Item, reach: u16) -> Int {
+fn offset_among(sorted_gaps: [Int], item: Item, reach: u16) -> Int {
   require reach >= min_distance
 
   if item.left == item.right { return 0 }
-  rank = sorted_gaps.partition_point(size => size <= gap(item))
+  rank = sorted_gaps.partition_point(gap => gap <= item.gap())
   if rank == 0 { panic("the item's own gap is in the list") }
 
-  distance = min_distance + rank * (reach - min_distance) / sorted_gaps.size
+  nearest = min(Int(reach), roomy_distance)
+  distance = nearest + rank * (reach - nearest) / sorted_gaps.size
   if item.left > item.right { -distance } else { distance }
 }
 
-// The columns that a garment and its label take up, not including `end`.
-pub data Span { start: Int, end: Int } where start <= end
+// The columns that a garment and its label take up.
+pub data Span { offset: Int, width: Size }
+
+fn Span.start(self) -> Int { @offset - @width / 2 }
+
+fn Span.end(self) -> Int { @start() + @width }
+
+pub data Place { line: Size, span: Span }
 
 // Two labels that were only a space apart would read as one.
 const clearance = 2
 
-// Returns the line for each span, counting from 0. If the spans are in order of their starts, no
-// arrangement has fewer lines.
-pub fn assign(spans: [Span]) -> List<Size> {
-  claim result.size == spans.size
-  claim every j in 0..spans.size {
-    every i in 0..j {
-      if result[i] == result[j] { spans[i].end + clearance <= spans[j].start }
-    }
+// The columns between what already hangs at the two ends of a line. Neither end has anything at
+// first.
+type Room { start: Int? = none, end: Int? = none }
+
+fn Room.holds(self, span: Span) -> Bool {
+  (@start else span.start()) <= span.start() and span.end() <= (@end else span.end())
+}
+
+// Slides the span toward the middle until it fits, but by no more than half of the way.
+fn Room.fit(self, wanted: Span) -> Span? {
+  claim if result is some(span) { @holds(span) and is_slid_from(span, wanted) }
+
+  var span = wanted
+  if wanted.offset < 0 and @start is some(start) { span.offset += max(start - wanted.start(), 0) }
+  if wanted.offset > 0 and @end is some(end) { span.offset -= max(wanted.end() - end, 0) }
+
+  distance = span.offset * wanted.offset.sign()
+  is_far_enough = span == wanted or distance >= max(min_distance, wanted.offset.abs().ceil_div(2))
+  if is_far_enough and @holds(span) { span } else { none }
+}
+
+spec fn is_slid_from(span: Span, wanted: Span) -> Bool {
+  span.width == wanted.width
+    and span.offset.sign() == wanted.offset.sign()
+    and span.offset.abs() <= wanted.offset.abs() <= 2 * span.offset.abs()
+}
+
+spec fn start_of(span: Span) -> Int { span.offset - span.width / 2 }
+
+spec fn is_clear_before(span: Span, column: Int) -> Bool {
+  start_of(span) + span.width + clearance <= column
+}
+
+spec fn are_apart(a: Place, b: Place) -> Bool {
+  a.line != b.line
+    or is_clear_before(a.span, start_of(b.span))
+    or is_clear_before(b.span, start_of(a.span))
+}
+
+spec fn is_outside(span: Span, room: Room) -> Bool {
+  (room.start is some(start) and is_clear_before(span, start))
+    or (room.end is some(end) and end + clearance <= start_of(span))
+}
+
+// Hangs each span on the first line that has room. A line fills from its ends to its middle, so
+// pass the outermost spans first.
+pub fn hang(wanted: [Span]) -> List<Place> {
+  claim result.size == wanted.size
+  claim every i, place in result { is_slid_from(place.span, wanted[i]) }
+  claim every j in 0..result.size {
+    every i in 0..j { are_apart(result[i], result[j]) }
   }
 
-  var lines = List<Size>(), free_from = List<Int>()
-  for at, span in spans {
-    invariant lines.size == at
-    invariant every i in 0..at {
-      lines[i] < free_from.size and spans[i].end + clearance <= free_from[lines[i]]
+  var places = List<Place>(), rooms = List<Room>()
+  for at, wish in wanted {
+    invariant places.size == at
+    invariant every i, place in places { is_slid_from(place.span, wanted[i]) }
+    invariant every place in places {
+      place.line < rooms.size and is_outside(place.span, rooms[place.line])
     }
 
     invariant every j in 0..at {
-      every i in 0..j {
-        if lines[i] == lines[j] { spans[i].end + clearance <= spans[j].start }
-      }
+      every i in 0..j { are_apart(places[i], places[j]) }
     }
 
-    if free_from.find_where(column => column <= span.start) is some(line) {
-      lines.push(line)
-      free_from[line] = span.end + clearance
+    line = rooms.find_where(room => room.fit(wish) is not none) else rooms.size
+    if line == rooms.size { rooms.push(Room {}) }
+
+    span = rooms[line].fit(wish) else panic("anything fits on an empty line")
+    places.push(Place { line, span })
+    if span.offset > 0 {
+      rooms[line].end = span.start() - clearance
     } else {
-      lines.push(free_from.size)
-      free_from.push(span.end + clearance)
+      rooms[line].start = span.end() + clearance
     }
   }
 
-  lines
+  places
 }

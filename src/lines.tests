@@ -2,26 +2,41 @@ fn items_of(figures: [(u8, u8)]) -> List<Item> {
   figures.map(((left, right)) => Item { label: "", left, right })
 }
 
-expect offsets(items_of([(9, 8), (5, 5), (0, 200), (1, 3), (8, 9)]), 12) == [-6, 0, 12, 9, 6]
+expect offsets(items_of([(9, 8), (5, 5), (0, 200), (1, 3), (8, 9)]), 20) == [-12, 0, 20, 16, 12]
 
-test "a wider gap never hangs nearer the middle" (figures: List<(u8, u8)>, spare: u8) {
+test "a wider gap never starts nearer the middle" (figures: List<(u8, u8)>, spare: u8) {
   items = items_of(figures)
   placed = offsets(items, u16(spare) + min_distance)
   for i, narrow in items {
     for j, wide in items {
-      if gap(narrow) <= gap(wide) { expect placed[i].abs() <= placed[j].abs() }
+      if narrow.gap() <= wide.gap() { expect placed[i].abs() <= placed[j].abs() }
     }
   }
 }
 
-fn spans_of(ranges: [(u8, u8)]) -> List<Span> {
-  ranges.sorted().map(((start, width)) => Span { start, end: Int(start) + width })
+// Returns the line and offset of each span, which are all 10 columns wide.
+fn hung(wanted: [Int]) -> List<(Int, Int)> {
+  places = hang(wanted.map(offset => Span { offset, width: 10 }))
+  places.map(place => (Int(place.line), place.span.offset))
 }
 
-expect assign(spans_of([(0, 5), (6, 5), (7, 5), (13, 1)])) == [0, 1, 0, 1]
+expect hung([-20, 20, 0]) == [(0, -20), (0, 20), (0, 0)]
+expect hung([20, 16]) == [(0, 20), (0, 8)]
+expect hung([20, 18]) == [(0, 20), (1, 18)]
+expect hung([0, 0]) == [(0, 0), (1, 0)]
 
-test "there are only as many lines as the most crowded column needs" (ranges: List<(u8, u8)>) {
-  spans = spans_of(ranges)
-  crowds = spans.map(span => spans.count(other => other.start <= span.start < other.end + 2))
-  expect assign(spans).map(line => line + 1).max() == crowds.max()
+test "along a line, items keep their order, and no line is left empty" (spans: List<(i8, u8)>) {
+  wanted = spans
+    .map(((offset, width)) => Span { offset, width: width % 20 + 5 })
+    .sorted_by(span => -span.offset.abs())
+
+  places = hang(wanted)
+  for i, a in places {
+    expect a.line == 0 or places.any(above => above.line == a.line - 1)
+    for j, b in places {
+      if a.line == b.line and wanted[i].offset < wanted[j].offset {
+        expect a.span.offset < b.span.offset
+      }
+    }
+  }
 }

@@ -8,6 +8,8 @@ pub data Item { label: Text, left: Amount, right: Amount }
 
 pub fn Item.split(self) -> Split { amounts.split(@left, @right) }
 
+pub fn Item.gap(self) -> Int { (@right - @left).abs() }
+
 // `left` and `right` are the neighbors' names.
 pub data Quarrel { title: Text, left: Text, right: Text, items: List<Item> }
 

@@ -23,11 +23,6 @@ fn Hanging.width(self) -> Int {
 // The garment, then its label, then a row for the figures.
 fn Hanging.height(self) -> Int { @garment.height + @label.size + 1 }
 
-fn Hanging.span(self) -> Span {
-  start = @offset - @width() / 2
-  Span { start, end: start + @width() }
-}
-
 fn figures_width(item: Item) -> Int {
   amounts.format(item.left).size + " = ".size + amounts.format(item.right).size
 }
@@ -68,14 +63,15 @@ pub fn Wash.draw(self, edit picture: Picture, wall_width: Int) {
 
 // Returns what hangs on each line.
 fn Wash.arrange(self, reach: u16) -> List<List<Hanging>> {
-  offsets = lines.offsets(@hangings.map(hanging => hanging.item), reach)
-  var placed = List.filled_by(offsets.size, at => Hanging { ..@hangings[at], offset: offsets[at] })
-  placed.sort_by_int(hanging => hanging.span().start)
+  hangings = @hangings.sorted_by(hanging => -hanging.item.gap())
+  offsets = lines.offsets(hangings.map(hanging => hanging.item), reach)
+  wanted =
+    List.filled_by(offsets.size, at => Span { offset: offsets[at], width: hangings[at].width() })
 
   var arranged = List<List<Hanging>>()
-  for at, line in lines.assign(placed.map(hanging => hanging.span())) {
-    arranged.grow_to(line + 1, [])
-    arranged[line].push(placed[at])
+  for at, place in lines.hang(wanted) {
+    arranged.grow_to(place.line + 1, [])
+    arranged[place.line].push(Hanging { ..hangings[at], offset: place.span.offset })
   }
 
   arranged
