@@ -18,7 +18,11 @@ const patterns: List<Pattern> = [
     ==..
     ###a
     """),
-  pattern(11, :sock, """
+  pattern(10, :sock, """
+    ===...
+    ####ab
+    """),
+  pattern(14, :sock, """
     ===...
     ###ab.
     .#####
@@ -49,8 +53,8 @@ const patterns: List<Pattern> = [
     """),
   pattern(68, :sheet, """
     ===============
-    ###aa#####aa###
-    cbc..cbbbc..cbc
+    fda#########adf
+    .hgecb###bcegh.
     """),
 ]
 

@@ -44,3 +44,14 @@ test "at every size, each pane has a spot of its own, and the garment is in one 
   expect joined.size == size
   expect size == 0 or joined.any(spot => spot.row == 0)
 }
+
+test "a sheet sags in the middle, and has its color down one edge" {
+  expect sketch(sew(Panes { violet: 72, blue: 4 })) == """
+    vvvvvvvvvvvvvvb
+    vvvvvvvvvvvvvvb
+    vvvvvvvvvvvvvvb
+    vvvvvvvvvvvvvvb
+    ..vvvvvvvvvvv..
+    .....vvvvv.....
+    """
+}
