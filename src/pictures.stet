@@ -1,6 +1,7 @@
 // A grid of character cells to draw on.
 import unicode
 import ./amounts { Glass }
+import ./labels
 import ./paints { Paint, Scenery, Shade }
 
 // A label is one `words` cell, and a `covered` cell for each of its other columns.
@@ -55,4 +56,12 @@ pub fn Picture.write(edit self, column: Int, row: Int, text: Str, ink: Paint) {
 
 pub fn Picture.write_centered(edit self, center: Int, row: Int, text: Str, ink: Paint) {
   @write(center - unicode.display_width(text) / 2, row, text, ink)
+}
+
+// Adds as many rows as the text needs, and centers it in them.
+pub fn Picture.add_paragraph(edit self, text: Str, ink: Scenery, paper: Scenery) {
+  for words in labels.wrap(text, @width - 2, @width - 2) {
+    row = @add_rows(1, paper)
+    @write_centered(@middle(), row, words, :scenery(ink))
+  }
 }
