@@ -40,6 +40,25 @@ proof fn share_is_in_order(a: Int, a_total: Int, b: Int, b_total: Int, steps: In
   prove steps * a_total * b_total <= a * (wide_open - 1) * b_total
 }
 
+// Rounds down, so that 100 means complete agreement.
+fn percent(totals: Split) -> Int {
+  require totals.total() > 0
+  claim result * totals.total() <= 100 * totals.violet < (result + 1) * totals.total()
+
+  share(totals, 100)
+}
+
+pub fn verdict(totals: Split) -> Text {
+  if totals.total() == 0 { return "They agree that none of it is worth anything." }
+  if totals.violet == 0 { return "They agree on none of it, so far." }
+
+  match percent(totals) {
+    0 => "They agree on less than 1% of it, which is a start."
+    100 => "They already agree on all of it."
+    part => "They already agree on {part}% of it."
+  }
+}
+
 // Returns the violet's share of `whole`, rounded down.
 fn share(totals: Split, whole: u8) -> Int {
   require totals.total() > 0
@@ -51,3 +70,9 @@ expect opening(Split { ruby: 1, violet: 1_000_000 }) == 7
 expect opening(Split { ruby: 1, violet: 2, blue: 1 }) == 4
 expect opening(Split { ruby: 1_000_000, violet: 1 }) == 1
 expect opening(Split {}) == wide_open
+
+expect verdict(Split { ruby: 1, violet: 1_000_000 }) == "They already agree on 99% of it."
+expect verdict(Split { violet: 1 }) == "They already agree on all of it."
+expect verdict(Split { violet: 1, blue: 100 }).contains("less than 1%")
+expect verdict(Split { blue: 1 }) == "They agree on none of it, so far."
+expect verdict(Split {}) == "They agree that none of it is worth anything."

@@ -1,5 +1,6 @@
 // Puts the whole scene together.
 import ./agreement
+import ./courtyard
 import ./houses { wall_width }
 import ./pictures { Picture }
 import ./quarrels { Quarrel }
@@ -19,5 +20,6 @@ pub fn draw(quarrel: Quarrel, max_width: Width) -> Picture {
   roof_row = houses.draw_sky(edit picture, quarrel)
   laundry.draw(edit picture, wall_width)
   houses.draw(edit picture, roof_row, agreement.opening(quarrel.totals()))
+  courtyard.draw(edit picture, quarrel, laundry.panes(), scale)
   picture
 }

@@ -47,14 +47,35 @@ fn count_words(picture: Picture, text: Str) -> Int {
   picture.rows.sum(row => row.count(cell => cell.mark == :words(text)))
 }
 
-test "every pane that was measured is hanging there" (entries: Entries, width: Columns) {
+test "every pane that was measured hangs on a line, and lies in the bar" (
+  entries: Entries,
+  width: Columns,
+) {
   quarrel = quarrel_of(entries)
   scale = scales.choose(quarrel.items.map(item => max(item.left, item.right)).max() else 0)
   measured = quarrel.items.map(item => scales.measure(item.split(), scale))
   rows = draw(quarrel, width).rows
-  expect count_panes(rows, :ruby) == measured.sum(panes => panes.ruby)
-  expect count_panes(rows, :violet) == measured.sum(panes => panes.violet)
-  expect count_panes(rows, :blue) == measured.sum(panes => panes.blue)
+  ground = rows.find_where(row => row[0].paper == :scenery(:ground)) else panic("there's ground")
+  for area in [rows[..ground], rows[ground..]] {
+    expect count_panes(area, :ruby) == measured.sum(panes => panes.ruby)
+    expect count_panes(area, :violet) == measured.sum(panes => panes.violet)
+    expect count_panes(area, :blue) == measured.sum(panes => panes.blue)
+  }
+}
+
+test "the totals under the bar are the exact sums of the figures" (
+  entries: Entries,
+  width: Columns,
+) {
+  quarrel = quarrel_of(entries)
+  both = quarrel.items.sum(item => Int(min(item.left, item.right)))
+  left = quarrel.items.sum(item => Int(item.left))
+  right = quarrel.items.sum(item => Int(item.right))
+
+  rows = draw(quarrel, width).rows.map(row => printing.line(row, :plain))
+  key = rows.find_where(row => row.contains("shared")) else panic("there's a key")
+  printed = rows[key - 1].words().filter_map(word => amounts.parse(word))
+  expect printed == [left - both, both, right - both]
 }
 
 table pieces(label: Label) -> List<Text> {

@@ -4,8 +4,9 @@ import ./amounts { Glass }
 import ./labels
 import ./paints { Paint, Scenery, Shade }
 
-// A label is one `words` cell, and a `covered` cell for each of its other columns.
-pub type Mark = stroke(Char) | pane(Glass) | words(Text) | covered
+// A label is one `words` cell, and a `covered` cell for each of its other columns. A swatch
+// shows a kind of glass in the key, and isn't a pane because it stands for no amount.
+pub type Mark = stroke(Char) | pane(Glass) | swatch(Glass) | words(Text) | covered
 
 pub data Cell { mark: Mark, ink: Paint, paper: Paint }
 
@@ -43,6 +44,12 @@ pub fn Picture.set_pane(edit self, column: Int, row: Int, glass: Glass, shade: S
     ink: :scenery(:lead),
     paper: :tinted(glass, shade),
   }
+}
+
+pub fn Picture.set_swatch(edit self, column: Int, row: Int, glass: Glass) {
+  edit cell = @rows[row][column]
+  cell.mark = :swatch(glass)
+  cell.ink = :tinted(glass, :bright)
 }
 
 // Writes a label, whose characters may be of any width.

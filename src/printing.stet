@@ -29,6 +29,7 @@ pub fn line(cells: [Cell], style: Style) -> Text {
     match cell.mark {
       :stroke(stroke) => text.push_char(stroke)
       :pane(glass) => text.push_char(if style == :colored { leading } else { texture(glass) })
+      :swatch(glass) => text.push_char(if style == :colored { '•' } else { texture(glass) })
       :words(words) => text.add(words)
       :covered => {}
     }

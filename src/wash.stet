@@ -6,7 +6,7 @@ import ./lines { Span }
 import ./paints { Shade }
 import ./pictures { Picture }
 import ./quarrels { Item }
-import ./scales { Scale }
+import ./scales { Panes, Scale }
 
 const label_width = 12
 const max_word_width = 21
@@ -14,7 +14,7 @@ const max_word_width = 21
 // The columns at each end of a line that its pulley or hook takes up.
 const fitting_width = 2
 
-type Hanging { item: Item, garment: Garment, label: List<Text>, offset: Int = 0 }
+type Hanging { item: Item, panes: Panes, garment: Garment, label: List<Text>, offset: Int = 0 }
 
 fn Hanging.width(self) -> Int {
   max(@garment.width, max(labels.widest(@label), figures_width(@item)))
@@ -30,14 +30,17 @@ fn figures_width(item: Item) -> Int {
 pub type Wash { hangings: List<Hanging> }
 
 pub fn Wash.new(items: [Item], scale: Scale) -> Wash {
-  hangings = items.map(item => Hanging {
-    item,
-    garment: garments.sew(scales.measure(item.split(), scale)),
-    label: labels.wrap(item.label, label_width, max_word_width),
+  hangings = items.map(item => {
+    panes = scales.measure(item.split(), scale)
+    label = labels.wrap(item.label, label_width, max_word_width)
+    Hanging { item, panes, garment: garments.sew(panes), label }
   })
 
   Wash { hangings }
 }
+
+// The panes in each garment.
+pub fn Wash.panes(self) -> List<Panes> { @hangings.map(hanging => hanging.panes) }
 
 // The columns between a wall and the nearest place that an item can be centered on.
 fn Wash.margin(self) -> Int {

@@ -1,0 +1,105 @@
+// The ground: the bar that the sunlight lays there, and the totals under it.
+import ./agreement
+import ./amounts { Amount, Glass, Split }
+import ./garments { Pane, Spot }
+import ./labels
+import ./paints
+import ./pictures { Picture }
+import ./quarrels { Quarrel }
+import ./scales { Panes, Scale }
+
+const ray_rows = 2
+
+// Lays out as many panes of each color as hang above, a column at a time from the left. The bar is
+// as thin as `max_width` allows.
+pub fn bar(wash: [Panes], max_width: Int) -> List<Pane> {
+  require max_width >= 1
+  claim result.count(pane => pane.glass == :ruby) == wash.sum(panes => panes.ruby)
+  claim result.count(pane => pane.glass == :violet) == wash.sum(panes => panes.violet)
+  claim result.count(pane => pane.glass == :blue) == wash.sum(panes => panes.blue)
+
+  sum = Panes {
+    ruby: wash.sum(panes => Int(panes.ruby)),
+    violet: wash.sum(panes => Int(panes.violet)),
+    blue: wash.sum(panes => Int(panes.blue)),
+  }
+
+  height = sum.total().ceil_div(max_width)
+  spots = List.filled_by(sum.total(), at => Spot { column: at / height, row: at % height })
+  garments.glaze(spots, sum)
+}
+
+pub fn draw(edit picture: Picture, quarrel: Quarrel, wash: [Panes], scale: Scale) {
+  draw_bar(edit picture, bar(wash, picture.width - 4))
+  _ = picture.add_rows(1, :ground)
+
+  totals = quarrel.totals()
+  draw_totals(edit picture, quarrel, totals)
+  _ = picture.add_rows(1, :ground)
+
+  picture.add_paragraph(agreement.verdict(totals), :chalk, :ground)
+  picture.add_paragraph(scale_note(quarrel, scale), :faint, :ground)
+  _ = picture.add_rows(1, :ground)
+}
+
+fn draw_bar(edit picture: Picture, panes: [Pane]) {
+  last = panes.last() else return
+  width = last.spot.column + 1
+  height = panes.count(pane => pane.spot.column == 0)
+  left = picture.middle() - width / 2
+  top = picture.add_rows(ray_rows + height, :ground) + ray_rows
+
+  for pane in panes {
+    Spot { column, row } = pane.spot
+    light = 16 - (2 * row + 1 - height).abs() * 10 / height
+    picture.set_pane(left + column, top + row, pane.glass, paints.glass_shade(light, column, row))
+    if row == 0 and column % 3 == 1 { draw_ray(edit picture, left + column, top, pane.glass) }
+  }
+}
+
+// The light fans out from between the houses, to the top of the bar.
+fn draw_ray(edit picture: Picture, column: Int, bar_top: Int, glass: Glass) {
+  for rise in 1..=ray_rows {
+    offset = (column - picture.middle()) * (7 - rise) / 7
+    picture.draw(picture.middle() + offset, bar_top - rise, "┊", :tinted(glass, :beam))
+  }
+}
+
+type Total { glass: Glass, amount: Amount, caption: Text, center: Int }
+
+fn draw_totals(edit picture: Picture, quarrel: Quarrel, totals: Split) {
+  side = picture.width / 6
+  columns = [
+    Total { glass: :ruby, amount: totals.ruby, caption: "only {quarrel.left}", center: side },
+    Total { glass: :violet, amount: totals.violet, caption: "shared", center: picture.middle() },
+    Total {
+      glass: :blue,
+      amount: totals.blue,
+      caption: "only {quarrel.right}",
+      center: picture.width - 1 - side,
+    },
+  ]
+
+  top = picture.add_rows(1, :ground)
+  caption_width = picture.width / 3 - 6
+  for total in columns {
+    ink: paints.Paint = :tinted(total.glass, :lettering)
+    picture.write_centered(total.center, top, amounts.format(total.amount), ink)
+
+    caption = labels.wrap(total.caption, caption_width, caption_width)
+    for at, text in caption {
+      if top + 1 + at == picture.height() { _ = picture.add_rows(1, :ground) }
+      picture.write_centered(total.center, top + 1 + at, text, ink)
+    }
+
+    start = total.center - labels.widest(caption) / 2
+    picture.set_swatch(start - 2, top + 1, total.glass)
+    picture.set_swatch(start + labels.widest(caption) + 1, top + 1, total.glass)
+  }
+}
+
+fn scale_note(quarrel: Quarrel, scale: Scale) -> Text {
+  is_exact = quarrel.items.all(item => item.left % scale == 0 and item.right % scale == 0)
+  rounding = if is_exact { "" } else { " Each color of a garment is rounded to whole panes." }
+  "One pane is worth {amounts.format(scale)}.{rounding}"
+}

@@ -1,0 +1,18 @@
+test "the bar is one block, with ruby on the left and blue on the right" (
+  wash: List<(u8, u8, u8)>,
+) {
+  panes = bar(wash.map(((ruby, violet, blue)) => Panes { ruby, violet, blue }), 75)
+  expect panes.map(pane => (pane.spot.column, pane.spot.row)).is_sorted()
+  expect panes.map(pane => Int(pane.glass)).is_sorted()
+  expect Set.of(panes.map(pane => pane.spot)).size == panes.size
+  expect panes.all(pane => pane.spot.column < 75 and pane.spot.row * 75 < panes.size)
+}
+
+fn note_for(rows: Str, scale: Scale) -> Text {
+  scale_note(quarrels.parse(",Ann,Bob\n{rows}"), scale)
+}
+
+expect note_for("Cat,3,4.5", 500_000) == "One pane is worth 0.5."
+
+expect note_for("Cat,3,4.5", 1_000_000)
+  == "One pane is worth 1. Each color of a garment is rounded to whole panes."
