@@ -2,6 +2,7 @@
 import ./agreement
 import ./courtyard
 import ./houses { wall_width }
+import ./mirrors
 import ./pictures { Picture }
 import ./quarrels { Quarrel }
 import ./scales
@@ -12,6 +13,24 @@ pub type Width = Int where 60 <= it <= 1000
 // The picture has an odd width, so that it has a middle column. It's only wider than `max_width` if
 // very long figures need that.
 pub fn draw(quarrel: Quarrel, max_width: Width) -> Picture {
+  // Some choices have no symmetric answer, such as which way a tied sock points. So a quarrel is
+  // always laid out with its names in sorted order, and then turned around if need be.
+  if quarrel.left <= quarrel.right { return lay_out(quarrel, max_width) }
+  mirrors.reflect(lay_out(quarrel.swapped(), max_width))
+}
+
+pub proof fn swapping_mirrors_the_chart(quarrel: Quarrel, max_width: Width) {
+  require quarrel.left != quarrel.right
+  claim if draw(quarrel, max_width) returns chart {
+    if draw(quarrel.swapped(), max_width) returns swapped { swapped == mirrors.reflect(chart) }
+  }
+
+  prove quarrel.swapped().swapped() == quarrel
+
+  mirrors.twice_is_the_original()
+}
+
+fn lay_out(quarrel: Quarrel, max_width: Width) -> Picture {
   scale = scales.choose(quarrel.items.map(item => max(item.left, item.right)).max() else 0)
   laundry = Wash(quarrel.items, scale)
   odd_width = max_width - (1 - max_width % 2)

@@ -1,5 +1,7 @@
+import csv
 import unicode
 import ./amounts { Glass }
+import ./paints { Paint }
 import ./pictures { Cell }
 import ./printing
 import ./quarrels { Item }
@@ -108,4 +110,76 @@ test "a garment hangs on the side of whoever gave the higher figure" (entry: Ent
   last = row.find_last_where(cell => cell.mark is :pane(_)) else panic("the row has a pane")
   if entry.left.amount() > entry.right.amount() { expect first + last < picture.width - 1 }
   if entry.left.amount() < entry.right.amount() { expect first + last > picture.width - 1 }
+}
+
+// Returns a row as it's printed without color, with a # in each column of a label.
+fn outline(row: [Cell]) -> List<Char> {
+  masked = row.map(cell => {
+    if cell.mark is :words(_) | :covered { Cell { ..cell, mark: :stroke('#') } } else { cell }
+  })
+
+  unicode.pad_end(printing.line(masked, :plain), row.size).char_list()
+}
+
+// Each of these looks like the one that's as far from the other end.
+const lopsided = "<(╭╰▌▏\u{2571}\u{2572}▕▐╯╮)>"
+const symmetric = " #=─━│┬┴╥┊◉○◆≡▄▀█·•\u{2573}"
+
+fn is_mirror_image(a: Char, b: Char) -> Bool {
+  at = lopsided.char_list().find(a) else return a == b and symmetric.char_list().has(a)
+  lopsided.char_list().reversed()[at] == b
+}
+
+fn is_exchanged(a: Paint, b: Paint) -> Bool {
+  :tinted(glass, shade) = a else return a == b
+  b == :tinted(Glass.all[2 - Int(glass)], shade)
+}
+
+test "swapping the neighbors mirrors every cell and exchanges the colors" (
+  entries: Entries,
+  width: Columns,
+) {
+  quarrel = quarrel_of(entries)
+  picture = draw(quarrel, width)
+  swapped = draw(quarrel.swapped(), width)
+  expect swapped.rows.size == picture.rows.size
+  for at, row in picture.rows {
+    other = swapped.rows[at].reversed()
+    strokes = outline(row)
+    other_strokes = outline(swapped.rows[at]).reversed()
+    for column, cell in row {
+      expect is_mirror_image(strokes[column], other_strokes[column])
+      expect is_exchanged(cell.ink, other[column].ink)
+      expect is_exchanged(cell.paper, other[column].paper)
+      if cell.mark is :words(_) { expect other[column].mark == cell.mark }
+    }
+  }
+}
+
+test "whoever is named first is ruby, and on the left" {
+  (first, second) = each(("Ann", "Bob"), ("Bob", "Ann"))
+  picture = draw(quarrels.parse(",{first},{second}\nCat,70,30"), 80)
+  text = picture.rows.map(row => printing.line(row, :plain)).join("\n")
+  expect text.words().list()[..2] == [first, second]
+  expect text.contains("70 > 30")
+  expect count_panes(picture.rows, :ruby) == 2 * 40 and count_panes(picture.rows, :blue) == 0
+}
+
+test "whatever text is accepted can be drawn" (
+  title: Text,
+  names: (Text, Text),
+  first: Item,
+  second: Item,
+  width: Columns,
+) {
+  var writer = csv.Writer.for_programs(',')
+  writer.write_row([title, names.0, names.1])
+  for item in [first, second] {
+    writer.write_row([item.label, amounts.format(item.left), amounts.format(item.right)])
+  }
+
+  quarrel = quarrels.parse(writer.take_text()) catch _ { return }
+  for row in draw(quarrel, width).rows {
+    expect not printing.line(row, :plain).char_list().any(c => c.is_unsafe_to_print())
+  }
 }

@@ -12,6 +12,7 @@ import ./quarrels
 data Options {
   file: cli.FileOrDash?,  // CSV: a line such as Chores,Ann,Bob and then lines such as Dishes,30,25
   width: Width?,  // how many columns to fill (default: the terminal's, up to 120, or else 80)
+  swap: Bool,  // have the neighbors change houses
   color: Bool,  // use color even in a pipe
   plain: Bool,  // use textures in place of color
 } where not (color and plain), "choose one of --color and --plain"
@@ -45,7 +46,8 @@ fn read_input(options: Options) -> List<u8> {
 fn main() -> u8 {
   options = cli.read<Options>("disagreement-line") catch e { return cli.report(e) }
   input = read_input(options) catch e { return report(2, "{e}") }
-  quarrel = quarrels.parse(input) catch problem { return report(1, problem.message()) }
+  given = quarrels.parse(input) catch problem { return report(1, problem.message()) }
+  quarrel = if options.swap { given.swapped() } else { given }
 
   style = chart_style(options)
   for row in charts.draw(quarrel, chart_width(options)).rows {

@@ -16,6 +16,13 @@ test "reads a file or standard input" with scenarios {
   })
 }
 
+test "--swap is the same as swapping the columns" with scenarios {
+  with_tool(() => {
+    by_hand = run_command("--color", input: "Chores,Bob,Ann\nDishes,25,30\nCat,10,4\n")
+    expect run_command("chores.csv --swap --color") == by_hand
+  })
+}
+
 test "a mistake in the input exits with 1, and one in the command with 2" with scenarios {
   with_tool(() => {
     expect run_command("", input: "Chores,Ann,Bob\n,1,2") == CommandResult {

@@ -13,6 +13,11 @@ pub fn Item.gap(self) -> Int { (@right - @left).abs() }
 // `left` and `right` are the neighbors' names.
 pub data Quarrel { title: Text, left: Text, right: Text, items: List<Item> }
 
+pub fn Quarrel.swapped(self) -> Quarrel {
+  items = @items.map(item => Item { label: item.label, left: item.right, right: item.left })
+  Quarrel { title: @title, left: @right, right: @left, items }
+}
+
 // Panics if the figures add up to more than an Amount, which `parse` refuses.
 pub fn Quarrel.totals(self) -> Split {
   amounts.add_up(@items.map(item => item.split())) else panic("the total was checked when read")
