@@ -22,7 +22,7 @@ pub fn choose(largest: Amount) -> Scale {
   var power = 1
   while power * 10 < needed { power *= 10 }
 
-  for scale in [power, power * 2, power * 5 / 2, power * 5] {
+  for scale in [power, power * 2, (power * 5).ceil_div(2), power * 5] {
     if scale >= needed { return scale }
   }
 
@@ -60,6 +60,7 @@ expect choose(100 * one) == one
 expect choose(100 * one + 1) == 2 * one
 expect choose(240 * one) == 2_500_000
 expect choose(10 * one) == one / 10
+expect choose(201) == 3  // Two and a half millionths isn't an amount.
 expect choose(0) == 1
 expect measure(amounts.split(25, 14), 10) == Panes { ruby: 1, violet: 1 }
 expect measure(amounts.split(4, 19), 10) == Panes { blue: 2 }
