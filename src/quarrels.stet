@@ -11,7 +11,7 @@ pub fn Item.split(self) -> Split { amounts.split(@left, @right) }
 pub fn Item.gap(self) -> Int { (@right - @left).abs() }
 
 // `left` and `right` are the neighbors' names.
-pub data Quarrel { title: Text, left: Text, right: Text, items: List<Item> }
+pub data Quarrel { title: Text, left: Text, right: Text, items: List<Item> } where items.size >= 1
 
 pub fn Quarrel.swapped(self) -> Quarrel {
   items = @items.map(item => Item { label: item.label, left: item.right, right: item.left })
