@@ -8,14 +8,19 @@ import ./charts { Width }
 import ./printing { Style }
 import ./quarrels
 
+const sample_csv: [u8] = embed "sample.csv"
+
 // Hangs two people's figures on one clothesline, and shows how much they already agree.
 data Options {
   file: cli.FileOrDash?,  // CSV: a line such as Chores,Ann,Bob and then lines such as Dishes,30,25
-  width: Width?,  // how many columns to fill (default: the terminal's, up to 120, or else 80)
-  swap: Bool,  // have the neighbors change houses
-  color: Bool,  // use color even in a pipe
-  plain: Bool,  // use textures in place of color
-} where not (color and plain), "choose one of --color and --plain"
+  sample: Bool,           // draw the built-in quarrel, as happens when there's no input
+  width: Width?,          // columns to fill, in place of the terminal's
+  swap: Bool,             // have the neighbors change houses
+  color: Bool,            // use color even in a pipe
+  plain: Bool,            // use textures in place of color
+}
+  where not (color and plain), "choose one of --color and --plain",
+    not sample or file is none, "choose one of FILE and --sample"
 
 Options is cli.Cli { file as "FILE", width as "-w --width" }
 
@@ -39,8 +44,14 @@ fn report(exit_code: u8, message: Str) -> u8 {
 }
 
 fn read_input(options: Options) -> List<u8> {
-  reader = io.reader_or_stdin(options.file?.path())
-  reader.read_all()
+  if options.sample { return copy sample_csv }
+  if options.file is some(file) { return io.reader_or_stdin(file.path()).read_all() }
+
+  piped = if Terminal.is_terminal(:input) { List<u8>() } else { io.read_stdin() }
+  if not piped.is_empty() { return piped }
+
+  io.print_error("There was no input, so this is the sample quarrel. To hang your own, see --help.")
+  copy sample_csv
 }
 
 fn main() -> u8 {

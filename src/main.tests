@@ -2,6 +2,7 @@
 import server/scenarios { CommandResult, run_command }
 
 const chores = "Chores,Ann,Bob\nDishes,30,25\nCat,4,10\n"
+const sample_chart: Str = embed "../test/sample.out"
 
 fn with_tool(scene: fn()) {
   scenarios.run(main, autostart: false, files: [("chores.csv", chores)], scene)
@@ -13,6 +14,40 @@ test "reads a file or standard input" with scenarios {
     expect from_file.exit_code == 0 and from_file.stdout.contains("30 > 25")
     expect run_command("", input: chores) == from_file
     expect run_command("-", input: chores) == from_file
+  })
+}
+
+test "draws the sample when asked, or when there's no input, and then says so" with scenarios {
+  with_tool(() => {
+    expect run_command("--sample") == CommandResult { stdout: sample_chart }
+
+    unasked = run_command("")
+    expect unasked.stdout == sample_chart and unasked.stderr.contains("sample quarrel")
+    expect run_command("--plain", has_terminal: true).stdout.contains("Rosa")
+    expect run_command("-").exit_code == 1
+    expect run_command("chores.csv --sample").exit_code == 2
+  })
+}
+
+test "a terminal gets color and a pipe doesn't, unless they're told otherwise" with scenarios {
+  is_colored = each(true, false)
+  with_tool(() => {
+    (arguments, has_terminal) = if is_colored {
+      each(("chores.csv", true), ("chores.csv --color", false))
+    } else {
+      each(("chores.csv", false), ("chores.csv --plain", true), ("NO_COLOR=1 chores.csv", true))
+    }
+
+    expect run_command(arguments, has_terminal: has_terminal).stdout.contains("\u{1b}[")
+      == is_colored
+  })
+}
+
+test "--width sets the width" with scenarios {
+  with_tool(() => {
+    rows = run_command("chores.csv --width 100").stdout.lines().map(row => row.char_count())
+    expect rows.max() == 99
+    expect run_command("chores.csv --width 59").exit_code == 2
   })
 }
 
