@@ -53,8 +53,7 @@ const patterns: List<Pattern> = [
     """),
   pattern(68, :sheet, """
     ===============
-    fda#########adf
-    .hgecb###bcegh.
+    .aaaaaaaaaaaaaa
     """),
 ]
 

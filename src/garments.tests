@@ -45,13 +45,12 @@ test "at every size, each pane has a spot of its own, and the garment is in one 
   expect size == 0 or joined.any(spot => spot.row == 0)
 }
 
-test "a sheet sags in the middle, and has its color down one edge" {
-  expect sketch(sew(Panes { violet: 72, blue: 4 })) == """
+test "a sheet hangs lower at one corner, and has its color down one edge" {
+  expect sketch(sew(Panes { violet: 61, blue: 8 })) == """
     vvvvvvvvvvvvvvb
     vvvvvvvvvvvvvvb
-    vvvvvvvvvvvvvvb
-    vvvvvvvvvvvvvvb
-    ..vvvvvvvvvvv..
-    .....vvvvv.....
+    vvvvvvvvvvvvvbb
+    vvvvvvvvvvvvvbb
+    ......vvvvvvvbb
     """
 }

@@ -20,7 +20,7 @@ pub table Scenery | code: u8 {
 }
 
 pub table Shade | ruby: u8 | violet: u8 | blue: u8 {
-  beam          | 88       | 55         | 19
+  beam          | 125      | 97         | 25
   deep          | 124      | 92         | 26
   rich          | 160      | 129        | 27
   bright        | 197      | 135        | 33

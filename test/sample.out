@@ -8,10 +8,10 @@
 │≡≡ (••) ≡≡│ ╰───╥───────╥──────────────╥─╥─────╥─────────────╥──╯ │≡≡ (••) ≡≡│
 │≡≡╭╰──╯╮≡≡│     ╱╱╳   ╳╳╳              ╳╳╳     ╳╳╳╳╳╳╳╳╳╳╳╳╳╲╲    │≡≡╭╰──╯╮≡≡│
 │▀▀▀▀▀▀▀▀▀▀│   ╱╱╱╱╳╳╳╳╳╳╳╳╳            ╳╳╳     ╳╳╳╳╳╳╳╳╳╳╳╳╳╲╲    │▀▀▀▀▀▀▀▀▀▀│
-│      ─┴─ │  ╱╱╱ ╱╳╳╳╳╳╳ ╳╳╳         ╳╳╳╳╳     ╳╳╳╳╳╳╳╳╳╳╳╳╲╲╲    │      ─┴─ │
-│          │      ╱╳╳╳╳╳╳            ╳╳╳╳╳      ╳╳╳╳╳╳╳╳╳╳╳╳╲╲╲    │          │
-│ ─┬─      │      ╱╱╳╳╳╳╳           The cat      ╳╳╳╳╳╳╳╳╳╳╳╲╲     │ ─┬─      │
-│          │      ╱╱╳╳╳╳╳           16 = 16         ╳╳╳╳╳╳╳        │          │
+│      ─┴─ │  ╱╱╱ ╱╳╳╳╳╳╳ ╳╳╳         ╳╳╳╳╳     ╳╳╳╳╳╳╳╳╳╳╳╳╳╲╲    │      ─┴─ │
+│          │      ╱╳╳╳╳╳╳            ╳╳╳╳╳      ╳╳╳╳╳╳╳╳╳╳╳╳╳╲╲    │          │
+│ ─┬─      │      ╱╱╳╳╳╳╳           The cat     ╳╳╳╳╳╳╳╳╳╳╳╳╳╲╲    │ ─┬─      │
+│          │      ╱╱╳╳╳╳╳           16 = 16               ╳╳╳╲╲    │          │
 │    ─┴─   │     Scrubbing                          Cooking        │    ─┴─   │
 │          │      the bath                          68 < 80        │          │
 │      ─┴─ │      53 > 38                                          │      ─┴─ │
