@@ -12,22 +12,35 @@ pub fn wrap(text: Str, width: Int, max_width: Int) -> List<Text> {
 }
 
 fn break_word(word: Str, max_width: Int) -> List<Text> {
-  var pieces = List<Text>(), piece = ""
-  for character in characters(word, max_width) {
-    if unicode.display_width(piece + character) > max_width { pieces.push(replace(edit piece, "")) }
+  var pieces = List<Text>(), piece = "", piece_width = 0
+  for (character, width) in characters(word, max_width) {
+    if piece_width + width > max_width {
+      pieces.push(replace(edit piece, ""))
+      piece_width = 0
+    }
+
     piece.add(character)
+    piece_width += width
   }
 
   pieces.push(piece)
   pieces
 }
 
-// Returns the characters that a person sees, taking apart any that no row could hold.
-fn characters(word: Str, max_width: Int) -> List<Text> {
-  unicode.graphemes(word).list().flat_map(grapheme => {
-    if unicode.display_width(grapheme) <= max_width { return List.filled(1, Text(grapheme)) }
-    grapheme.char_list().map(part => "{part}")
-  })
+// Returns the characters that a person sees, with the columns to allow for each. One that no row
+// could hold is taken apart, and since its parts can widen each other, each is allowed two.
+fn characters(word: Str, max_width: Int) -> List<(Text, Int)> {
+  var found = List<(Text, Int)>()
+  for grapheme in unicode.graphemes(word) {
+    width = unicode.display_width(grapheme)
+    if width <= max_width {
+      found.push((grapheme, width))
+    } else {
+      for part in grapheme.chars { found.push(("{part}", 2)) }
+    }
+  }
+
+  found
 }
 
 pub fn widest(rows: [Text]) -> Int { rows.map(row => unicode.display_width(row)).max() else 0 }
