@@ -14,5 +14,22 @@
 3. An item hangs nearer whoever gave the higher figure, and in the middle if we agree.
 4. It doesn't matter who goes first: swapping us mirrors the chart and exchanges our colors.
 5. I can read every label in full. Nothing is dropped, cut short or drawn over.
-6. More agreement never closes the shutters, and the chart never says that we agree, or that we
-   share nothing, unless it's so.
+6. More agreement never closes the shutters, and neither they nor the verdict says that we agree on
+   everything, or on nothing, unless it's so.
+
+## Other rules
+- Agreement is the sum of the lower figures over the sum of the higher ones. The shutters and the
+  percentage use the exact figures, not the rounded panes. All zeros count as complete agreement.
+- A pane is one character cell. It's worth the smallest round amount (1, 2, 2.5 or 5 times a power of
+  ten) that fits the largest figure in 100 panes. The chart says what that is, and if it rounded.
+- Up to 24 panes make a sock, up to 67 a shirt, and more a sheet. An item too small for a pane is a
+  bare peg with its label and figures.
+- Items are hung widest gap first, each on the first line with room. Along a line, a wider gap is
+  farther from the middle, but the distance isn't to scale. Ties each need a line's middle.
+- The bar grows thicker as the wash grows, and its last column may be short.
+- The chart fills the terminal from 60 up to 120 columns, or 80 in a pipe, less one if that's even.
+  It's wider only if very long figures need the room.
+- Labels wrap at 12 columns, and a word is only broken past 21. Control characters show as U+FFFD.
+- The two names have to differ, and can't both be numbers, since that's likely a forgotten heading.
+- The higher figures may add up to a trillion at most, so that the sums stay exact.
+- `-` as the file reads standard input even from a terminal, and never falls back to the sample.
