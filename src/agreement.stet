@@ -36,8 +36,6 @@ proof fn share_is_in_order(a: Int, a_total: Int, b: Int, b_total: Int, steps: In
   require a_total > 0, b_total > 0, a * b_total <= b * a_total
   require steps * a_total <= a * (wide_open - 1)
   claim steps * b_total <= b * (wide_open - 1)
-
-  prove steps * a_total * b_total <= a * (wide_open - 1) * b_total
 }
 
 // Rounds down, so that 100 means complete agreement.

@@ -97,6 +97,8 @@ pub fn glaze(spots: [Spot], panes: Panes) -> List<Pane> {
     invariant glazed.count(pane => pane.glass == :ruby) == min(at, panes.ruby)
     invariant glazed.count(pane => pane.glass == :violet)
       == (at - panes.ruby).clamp(0, panes.violet)
+
+    // Blue begins once the other two have run out.
     invariant glazed.count(pane => pane.glass == :blue) == max(at - panes.ruby - panes.violet, 0)
 
     glass: Glass = if at < panes.ruby {

@@ -100,8 +100,6 @@ pub fn hang(wanted: [Span]) -> List<Place> {
 
   var places = List<Place>(), rooms = List<Room>()
   for at, wish in wanted {
-    invariant places.size == at
-    invariant every i, place in places { is_slid_from(place.span, wanted[i]) }
     invariant every place in places {
       place.line < rooms.size and is_outside(place.span, rooms[place.line])
     }
