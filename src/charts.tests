@@ -112,6 +112,36 @@ test "a garment hangs on the side of whoever gave the higher figure" (entry: Ent
   if entry.left.amount() < entry.right.amount() { expect first + last > picture.width - 1 }
 }
 
+test "in a crowd, each label is still on its own side" (entries: Entries, width: Columns) {
+  var quarrel = quarrel_of(entries)
+  for edit item in quarrel.items {
+    item.label = if item.left > item.right {
+      "L"
+    } else if item.left < item.right {
+      "R"
+    } else {
+      "T"
+    }
+  }
+
+  picture = draw(quarrel, width)
+  for row in picture.rows {
+    for column, cell in row {
+      if cell.mark == :words("L") { expect column < picture.middle() }
+      if cell.mark == :words("T") { expect column == picture.middle() }
+      if cell.mark == :words("R") { expect column > picture.middle() }
+    }
+  }
+}
+
+test "a long title is there in full, and so is each name, at the roof and under the bar" {
+  size = each(1, 13, 14, 27, 28, 57, 58, 200)
+  heading = "{"Q".repeat(size)},{"X".repeat(size)},{"語".repeat(size)}"
+  picture = draw(quarrels.parse("{heading}\nCat,1,2"), each(60, 61, 63, 65, 80))
+  text = picture.rows.map(row => printing.line(row, :plain)).join("\n")
+  expect (text.count("Q"), text.count("X"), text.count("語")) == (size, 2 * size, 2 * size)
+}
+
 // Returns a row as it's printed without color, with a # in each column of a label.
 fn outline(row: [Cell]) -> List<Char> {
   masked = row.map(cell => {
