@@ -14,19 +14,60 @@ pub data Panes { ruby: Size = 0, violet: Size = 0, blue: Size = 0 }
 
 pub fn Panes.total(self) -> Int { @ruby + @violet + @blue }
 
+// True of 1, 2, 2.5 or 5 times a power of ten, as long as that's a whole number of millionths.
+spec fn is_round(amount: Int) -> Bool {
+  amount is 1 | 2 | 5 | 25 or (amount >= 10 and amount % 10 == 0 and is_round(amount / 10))
+}
+
+// True of the smallest round amount that fits `largest` in 100 panes.
+pub spec fn is_scale_for(scale: Int, largest: Int) -> Bool {
+  is_round(scale) and largest <= 100 * scale and every finer in 1..scale {
+    if is_round(finer) { largest > 100 * finer }
+  }
+}
+
 // Returns the finest round scale on which the largest figure fits in a garment.
 pub fn choose(largest: Amount) -> Scale {
-  claim largest <= result * largest_figure_panes
+  claim is_scale_for(result, largest)
 
   needed = largest.ceil_div(largest_figure_panes)
   var power = 1
-  while power * 10 < needed { power *= 10 }
+  while power * 10 < needed {
+    invariant is_power_of_ten(power) and (power == 1 or power < needed)
 
-  for scale in [power, power * 2, (power * 5).ceil_div(2), power * 5] {
+    power *= 10
+  }
+
+  prove every amount in power..=10 * power { is_round(amount) == is_step(amount, power) } by {
+    round_amounts_from(power, amount)
+  }
+
+  // Two and a half millionths isn't an amount. It comes out as 2 here, and so is passed over.
+  for scale in [power, power * 2, power * 5 / 2, power * 5] {
     if scale >= needed { return scale }
   }
 
   power * 10
+}
+
+spec fn is_power_of_ten(n: Int) -> Bool {
+  n == 1 or (n >= 10 and n % 10 == 0 and is_power_of_ten(n / 10))
+}
+
+spec fn is_step(amount: Int, power: Int) -> Bool {
+  amount == power
+    or amount == 2 * power
+    or 2 * amount == 5 * power
+    or amount == 5 * power
+    or amount == 10 * power
+}
+
+// From one power of ten to the next, the round amounts are the ones that `choose` tries.
+proof fn round_amounts_from(power: Int, amount: Int) {
+  require is_power_of_ten(power), power <= amount <= 10 * power
+  claim is_round(amount) == is_step(amount, power)
+
+  if power > 1 and amount % 10 == 0 { round_amounts_from(power / 10, amount / 10) }
 }
 
 // True if that many panes are within half a pane of the amount.
@@ -60,16 +101,19 @@ expect choose(100 * one) == one
 expect choose(100 * one + 1) == 2 * one
 expect choose(240 * one) == 2_500_000
 expect choose(10 * one) == one / 10
-expect choose(201) == 3  // Two and a half millionths isn't an amount.
+expect choose(201) == 5  // Two and a half millionths isn't an amount.
 expect choose(0) == 1
 expect measure(amounts.split(25, 14), 10) == Panes { ruby: 1, violet: 1 }
 expect measure(amounts.split(4, 19), 10) == Panes { blue: 2 }
 
-test "the largest garment is at least half the full size, and no more than the full size" (
+test "the largest garment is about half the full size or more, and no more than the full size" (
   left: Amount,
   right: Amount,
 ) {
   largest = max(left, right)
   total = measure(amounts.split(left, right), choose(largest)).total()
-  expect min(largest, 49) <= total <= max_panes
+
+  // Just above 200 millionths the scale jumps from 2 to 5, and not to 2.5.
+  least = if 200 < largest <= 250 { 40 } else { min(largest, 49) }
+  expect least <= total <= max_panes
 }
