@@ -1,0 +1,139 @@
+// Holds what the real command prints to the rules in NOTES.md. The right answers are worked out
+// here from the figures, slowly, and with none of the program's code.
+import server/scenarios { run_command }
+import ./main
+import ./readings { Reading }
+
+// The figures are in millionths.
+data Entry { label: Text, left: Int, right: Int }
+data Dispute { entries: List<Entry>, is_ann_first: Bool = true, width: Int = 80 }
+
+// A generated dispute has figures of like size, so that most of its garments have panes.
+type Figure = Int where 0 <= it <= 300
+type Figures = List<(Figure, Figure)> where 1 <= it.size <= 12
+type Exponent = Int where 0 <= it <= 14
+type Columns = Int where 60 <= it <= 130
+type Seed { figures: Figures, exponent: Exponent, is_ann_first: Bool, width: Columns }
+
+fn Seed.dispute(self) -> Dispute {
+  entries = entries_of(@figures.map(((left, right)) => (Int(left), Int(right))), 10.pow(@exponent))
+  Dispute { entries, is_ann_first: @is_ann_first, width: @width }
+}
+
+const one = 1_000_000
+const label_endings: List<Text> = ["", "x", " and all that goes with it", " bins"]
+
+fn entries_of(figures: [(Int, Int)], unit: Int = one) -> List<Entry> {
+  List.filled_by(figures.size, at => Entry {
+    label: "no{at}{label_endings[at % label_endings.size]}",
+    left: figures[at].0 * unit,
+    right: figures[at].1 * unit,
+  })
+}
+
+fn decimal(millionths: Int) -> Text {
+  var text = "{millionths / one}.{(millionths % one).zero_pad(6)}"
+  while text.ends_with("0") { _ = text.pop() }
+  text.trim_suffix(".")
+}
+
+fn Dispute.csv(self) -> Text {
+  heading = if @is_ann_first { "Chores,Ann,Bob\n" } else { "Chores,Bob,Ann\n" }
+  rows = @entries.map(entry => "{entry.label},{decimal(entry.left)},{decimal(entry.right)}")
+  heading + rows.join("\n")
+}
+
+// Runs the command, and passes `check` what it printed.
+fn with_chart(dispute: Dispute, check: fn(Reading)) {
+  scenarios.run(main.main, autostart: false, () => {
+    result = run_command("--width {dispute.width}", input: dispute.csv())
+    expect result.exit_code == 0 and result.stderr == ""
+    check(readings.read(result.stdout))
+  })
+}
+
+fn Dispute.lower_sum(self) -> Int { @entries.sum(entry => min(entry.left, entry.right)) }
+
+fn Dispute.higher_sum(self) -> Int { @entries.sum(entry => max(entry.left, entry.right)) }
+
+fn Dispute.scale(self) -> Int {
+  var scale = 1
+  for exponent in reverse 0..17 {
+    for tenths in [50, 25, 20, 10] {
+      worth = tenths * 10.pow(exponent)
+      fits = @entries.all(entry => max(entry.left, entry.right).ceil_div(10) <= worth)
+      if fits and worth % 10 == 0 { scale = worth / 10 }
+    }
+  }
+
+  scale
+}
+
+// Each of the eight steps from shut to wide open uncovers half a column on either side.
+fn Dispute.uncovered_halves(self) -> Int {
+  if @lower_sum() == @higher_sum() { return 16 }
+  if @lower_sum() == 0 { return 0 }
+  2 + 2 * (7 * @lower_sum() / @higher_sum())
+}
+
+fn Dispute.verdict(self) -> Text {
+  if @higher_sum() == 0 { return "They agree that none of it is worth anything." }
+  if @lower_sum() == 0 { return "They agree on none of it, so far." }
+  if @lower_sum() == @higher_sum() { return "They already agree on all of it." }
+
+  percent = i128(@lower_sum()) * 100 / @higher_sum()
+  if percent == 0 { return "They agree on less than 1% of it, which is a start." }
+  "They already agree on {percent}% of it."
+}
+
+fn Dispute.scale_note(self) -> Text {
+  scale = @scale()
+  is_rounded = @entries.any(entry => {
+    min(entry.left, entry.right) % scale != 0 or (entry.left - entry.right) % scale != 0
+  })
+
+  note = "One pane is worth {decimal(scale)}."
+  if is_rounded { "{note} Each color of a garment is rounded to whole panes." } else { note }
+}
+
+fn expect_true_chart(dispute: Dispute) {
+  with_chart(dispute, chart => {
+    expect chart.uncovered == List.filled(8, dispute.uncovered_halves())
+    expect chart.verdict == dispute.verdict()
+    expect chart.scale_note == dispute.scale_note()
+  })
+}
+
+test "the printed chart is true to any figures" (seed: Seed) with scenarios {
+  expect_true_chart(seed.dispute())
+}
+
+test "the printed chart is true from no agreement to all of it" with scenarios {
+  lower = each(0, 1, 19, 20, 300, 700, 1000, 1300, 1500, 1999, 2000)
+  entries = entries_of([each((lower, 2000), (2000, lower))])
+  expect_true_chart(Dispute { entries, is_ann_first: each(true, false) })
+}
+
+test "the printed chart is true to the smallest and the largest figures" with scenarios {
+  trillion = 1_000_000_000_000 * one
+  third = trillion / 3
+  figures: List<(Int, Int)> = each(
+    [(0, 0)],
+    [(1, 0), (0, 0)],
+    [(201, 3)],
+    [(trillion, 1)],
+    [(trillion - 1, trillion)],
+    [(third, 0), (third, third), (0, third)],
+  )
+
+  expect_true_chart(Dispute { entries: entries_of(figures, 1), width: each(60, 1000) })
+}
+
+test "the shutters and the verdict use the figures, and not the rounded panes" with scenarios {
+  with_chart(Dispute { entries: entries_of([(5000, 5000), (1, 2)]) }, chart => {
+    expect chart.uncovered.all(halves => halves == 14)
+    expect chart.verdict == "They already agree on 99% of it."
+    expect chart.scale_note
+      == "One pane is worth 50. Each color of a garment is rounded to whole panes."
+  })
+}
