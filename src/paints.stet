@@ -30,7 +30,25 @@ pub table Shade | ruby: u8 | violet: u8 | blue: u8 {
 
 pub type Paint = scenery(Scenery) | tinted(Glass, Shade)
 
+// The glass that a code would be taken for. Codes from 16 to 231 have six levels each of red, green
+// and blue, and the ones above are grays.
+spec fn looks_like(code: Int) -> Glass? {
+  if code > 231 { return none }
+
+  (red, green, blue) = ((code - 16) / 36, (code - 16) / 6 % 6, (code - 16) % 6)
+  if red > 2 * max(green, blue) { return :ruby }
+  if blue > 2 * red and blue > green { return :blue }
+  if min(red, blue) > green { :violet } else { none }
+}
+
 pub fn Paint.code(self) -> u8 {
+  // A terminal's theme can make the first 16 codes any color at all.
+  claim result >= 16
+  claim match self {
+    :scenery(_) => looks_like(result) is none
+    :tinted(glass, _) => looks_like(result) == glass
+  }
+
   match self {
     :scenery(scenery) => scenery.code
     :tinted(:ruby, shade) => shade.ruby
