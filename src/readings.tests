@@ -3,7 +3,21 @@
 
 const wall_width = 12
 
+pub data Glass { ruby: Int, violet: Int, blue: Int }
+
+// One garment, and what's written under it.
+pub data Hung {
+  line: Int,
+  offset: Int,  // in half columns, to the right of the middle
+  glass: Glass,
+  label: Text,
+  figures: Text,
+}
+
 pub data Reading {
+  wash: List<Hung>,
+  bar: Glass,
+  totals: List<Text>,
   uncovered: List<Int>,  // for each row of each window, the half columns that no shutter covers
   verdict: Text,
   scale_note: Text,
@@ -13,9 +27,14 @@ pub fn read(printed: Str) -> Reading {
   rows = printed.lines()
   grid = rows.map(row => row.char_list())
   roof = rows.find_where(row => row.starts_with("▄")) else panic("there's a roof")
+  ground = rows.find_last_where(row => row.starts_with("│")) else panic("there are walls")
+  key = rows.find_last_where(row => row.contains("shared")) else panic("there's a key")
   verdict = rows.find_last_where(row => row.contains("They ")) else panic("there's a verdict")
 
   Reading {
+    wash: read_wash(grid[roof + 4..ground + 1]),
+    bar: count_glass(rows[ground + 1..key].join("")),
+    totals: rows[key - 1].words().map(word => Text(word)),
     uncovered: grid[roof + 2..roof + 6].flat_map(row => {
       [row[..wall_width], row.last_items(wall_width)].map(house => uncovered_halves(house))
     }),
@@ -30,4 +49,58 @@ fn uncovered_halves(house: [Char]) -> Int {
     '▌' | '▐' => 1
     else => 2
   })
+}
+
+fn count_glass(text: Str) -> Glass {
+  Glass {
+    ruby: text.count("\u{2571}"),
+    violet: text.count("\u{2573}"),
+    blue: text.count("\u{2572}"),
+  }
+}
+
+// Takes the rows from the pulley line's lower strand down to the foot of the walls.
+fn read_wash(rows: [List<Char>]) -> List<Hung> {
+  air = rows.map(row => copy row[wall_width..row.size - wall_width])
+  ropes = List.filled_by(air.size, at => at).filter(at => air[at].has('─'))
+  var wash = List<Hung>()
+  for line, rope in ropes {
+    below = air[rope + 1..(ropes.get(line + 1) else air.size)]
+    for (start, end) in clusters(below) {
+      expect air[rope][start..end].has('╥')
+      cut_out = below.map(row => row[start..end].map(c => "{c}").join(""))
+      wash.push(read_hung(cut_out.map(row => Text(row.trim())), line, start + end - air[rope].size))
+    }
+  }
+
+  wash
+}
+
+// Returns the ranges of columns that have something in them. It takes two empty columns to part
+// one from the next.
+fn clusters(rows: [List<Char>]) -> List<(Int, Int)> {
+  var found = List<(Int, Int)>()
+  for column in 0..rows[0].size {
+    if rows.all(row => row[column] == ' ') { continue }
+
+    if found.is_empty() or column - found[found.size - 1].1 >= 2 { found.push((column, column)) }
+    found[found.size - 1].1 = column + 1
+  }
+
+  found
+}
+
+// From the rope down come the panes, the label and the figures, with no empty row between them.
+fn read_hung(rows: [Text], line: Int, offset: Int) -> Hung {
+  label = rows.find_where(row => count_glass(row) == count_glass("")) else panic("there's a label")
+  end = rows.find_where(row => row.is_empty()) else panic("an empty row comes last")
+  expect rows[end..].all(row => row.is_empty())
+
+  Hung {
+    line,
+    offset,
+    glass: count_glass(rows[..label].join("")),
+    label: rows[label..end - 1].join(" "),
+    figures: rows[end - 1],
+  }
 }

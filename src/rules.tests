@@ -2,7 +2,7 @@
 // here from the figures, slowly, and with none of the program's code.
 import server/scenarios { run_command }
 import ./main
-import ./readings { Reading }
+import ./readings { Glass, Reading }
 
 // The figures are in millionths.
 data Entry { label: Text, left: Int, right: Int }
@@ -42,6 +42,21 @@ fn Dispute.csv(self) -> Text {
   rows = @entries.map(entry => "{entry.label},{decimal(entry.left)},{decimal(entry.right)}")
   heading + rows.join("\n")
 }
+
+fn Entry.figures(self) -> Text {
+  sign = ["<", "=", ">"][(@left - @right).sign() + 1]
+  "{decimal(@left)} {sign} {decimal(@right)}"
+}
+
+fn Entry.glass(self, scale: Int) -> Glass {
+  Glass {
+    ruby: nearest(max(@left - @right, 0), scale),
+    violet: nearest(min(@left, @right), scale),
+    blue: nearest(max(@right - @left, 0), scale),
+  }
+}
+
+fn nearest(amount: Int, scale: Int) -> Int { amount / scale + Int(2 * (amount % scale) >= scale) }
 
 // Runs the command, and passes `check` what it printed.
 fn with_chart(dispute: Dispute, check: fn(Reading)) {
@@ -96,8 +111,37 @@ fn Dispute.scale_note(self) -> Text {
   if is_rounded { "{note} Each color of a garment is rounded to whole panes." } else { note }
 }
 
+fn expect_true_wash(dispute: Dispute, chart: Reading) {
+  scale = dispute.scale()
+  expect chart.wash.size == dispute.entries.size
+  for entry in dispute.entries {
+    found = chart.wash.filter(hung => hung.label == entry.label)
+    expect found.size == 1
+    expect found[0].glass == entry.glass(scale)
+    expect found[0].figures == entry.figures()
+
+    // A tie that's an even number of columns wide has to be half a column off.
+    expect (found[0].offset / 2).sign() == (entry.right - entry.left).sign()
+  }
+}
+
+fn expect_true_courtyard(dispute: Dispute, chart: Reading) {
+  expect chart.bar == Glass {
+    ruby: chart.wash.sum(hung => hung.glass.ruby),
+    violet: chart.wash.sum(hung => hung.glass.violet),
+    blue: chart.wash.sum(hung => hung.glass.blue),
+  }
+
+  both = dispute.lower_sum()
+  left = dispute.entries.sum(entry => entry.left)
+  right = dispute.entries.sum(entry => entry.right)
+  expect chart.totals == [decimal(left - both), decimal(both), decimal(right - both)]
+}
+
 fn expect_true_chart(dispute: Dispute) {
   with_chart(dispute, chart => {
+    expect_true_wash(dispute, chart)
+    expect_true_courtyard(dispute, chart)
     expect chart.uncovered == List.filled(8, dispute.uncovered_halves())
     expect chart.verdict == dispute.verdict()
     expect chart.scale_note == dispute.scale_note()
@@ -136,4 +180,9 @@ test "the shutters and the verdict use the figures, and not the rounded panes" w
     expect chart.scale_note
       == "One pane is worth 50. Each color of a garment is rounded to whole panes."
   })
+}
+
+test "the printed chart is true to a crowded wash" with scenarios {
+  entries = entries_of(List.filled_by(60, at => (at * 37 % 101, at * at % 89)))
+  expect_true_chart(Dispute { entries, is_ann_first: each(true, false), width: each(60, 80, 200) })
 }
