@@ -40,30 +40,46 @@ fn Span.start(self) -> Int { @offset - @width / 2 }
 
 fn Span.end(self) -> Int { @start() + @width }
 
+// Where an item would hang on an empty line, and the gap between its figures.
+pub data Wish { span: Span, gap: Int }
+
 pub data Place { line: Size, span: Span }
 
 // Two labels that were only a space apart would read as one.
 const clearance = 2
 
-// The columns between what already hangs at the two ends of a line. Neither end has anything at
-// first.
-type Room { start: Int? = none, end: Int? = none }
+// The columns between what already hangs at the two ends of a line, and the item that's nearest
+// the middle so far. An empty line has none of these.
+type Room { start: Int? = none, end: Int? = none, innermost: Innermost? = none }
+type Innermost { distance: Int, gap: Int }
 
 fn Room.holds(self, span: Span) -> Bool {
   (@start else span.start()) <= span.start() and span.end() <= (@end else span.end())
 }
 
 // Slides the span toward the middle until it fits, but by no more than half of the way.
-fn Room.fit(self, wanted: Span) -> Span? {
-  claim if result is some(span) { @holds(span) and is_slid_from(span, wanted) }
+fn Room.fit(self, wish: Wish) -> Span? {
+  claim if result is some(span) { @holds(span) and is_slid_from(span, wish.span) }
 
+  wanted = wish.span
   var span = wanted
   if wanted.offset < 0 and @start is some(start) { span.offset += max(start - wanted.start(), 0) }
   if wanted.offset > 0 and @end is some(end) { span.offset -= max(wanted.end() - end, 0) }
 
+  if not @holds(span) or is_slid_too_far(span, wanted) { return none }
+
+  // A wider gap may have slid in on the other side, and this has to come farther in than that did.
+  inner = @innermost else return span
+  farthest = if wish.gap == inner.gap { inner.distance } else { inner.distance - 1 }
+  if span.offset.abs() <= farthest { return span }
+
+  span.offset = farthest * wanted.offset.sign()
+  if farthest < 0 or not @holds(span) or is_slid_too_far(span, wanted) { none } else { span }
+}
+
+fn is_slid_too_far(span: Span, wanted: Span) -> Bool {
   distance = span.offset * wanted.offset.sign()
-  is_far_enough = span == wanted or distance >= max(min_distance, wanted.offset.abs().ceil_div(2))
-  if is_far_enough and @holds(span) { span } else { none }
+  span != wanted and distance < max(min_distance, wanted.offset.abs().ceil_div(2))
 }
 
 spec fn is_slid_from(span: Span, wanted: Span) -> Bool {
@@ -89,13 +105,26 @@ spec fn is_outside(span: Span, room: Room) -> Bool {
     or (room.end is some(end) and end + clearance <= start_of(span))
 }
 
-// Hangs each span on the first line that has room. A line fills from its ends to its middle, so
-// pass the outermost spans first.
-pub fn hang(wanted: [Span]) -> List<Place> {
+spec fn is_beyond(span: Span, gap: Int, room: Room) -> Bool {
+  room.innermost is some(inner) and span.offset.abs() >= inner.distance + Int(gap != inner.gap)
+}
+
+// Hangs each item on the first line that has room. A line fills from its ends to its middle, so
+// pass the widest gaps first.
+pub fn hang(wanted: [Wish]) -> List<Place> {
   claim result.size == wanted.size
-  claim every i, place in result { is_slid_from(place.span, wanted[i]) }
+  claim every i, place in result { is_slid_from(place.span, wanted[i].span) }
   claim every j in 0..result.size {
     every i in 0..j { are_apart(result[i], result[j]) }
+  }
+
+  // Along a line, a wider gap is farther from the middle, whichever sides the two are on.
+  claim every j in 0..result.size {
+    every i in 0..j {
+      if result[i].line == result[j].line and wanted[i].gap > wanted[j].gap {
+        result[i].span.offset.abs() > result[j].span.offset.abs()
+      }
+    }
   }
 
   var places = List<Place>(), rooms = List<Room>()
@@ -104,6 +133,7 @@ pub fn hang(wanted: [Span]) -> List<Place> {
       place.line < rooms.size and is_outside(place.span, rooms[place.line])
     }
 
+    invariant every i, place in places { is_beyond(place.span, wanted[i].gap, rooms[place.line]) }
     invariant every j in 0..at {
       every i in 0..j { are_apart(places[i], places[j]) }
     }
@@ -113,6 +143,7 @@ pub fn hang(wanted: [Span]) -> List<Place> {
 
     span = rooms[line].fit(wish) else panic("anything fits on an empty line")
     places.push(Place { line, span })
+    rooms[line].innermost = Innermost { distance: span.offset.abs(), gap: wish.gap }
     if span.offset > 0 {
       rooms[line].end = span.start() - clearance
     } else {

@@ -14,15 +14,20 @@ test "a wider gap never starts nearer the middle" (figures: List<(u8, u8)>, spar
   }
 }
 
+// The farther out a span is, the wider its gap.
+fn wish_for(span: Span) -> Wish { Wish { span, gap: span.offset.abs() } }
+
 // Returns the line and offset of each span, which are all 10 columns wide.
 fn hung(wanted: [Int]) -> List<(Int, Int)> {
-  places = hang(wanted.map(offset => Span { offset, width: 10 }))
+  places = hang(wanted.map(offset => wish_for(Span { offset, width: 10 })))
   places.map(place => (Int(place.line), place.span.offset))
 }
 
 expect hung([-20, 20, 0]) == [(0, -20), (0, 20), (0, 0)]
 expect hung([20, 16]) == [(0, 20), (0, 8)]
 expect hung([20, 18]) == [(0, 20), (1, 18)]
+expect hung([24, 20, -18]) == [(0, 24), (0, 12), (0, -11)]
+expect hung([24, 20, -20]) == [(0, 24), (0, 12), (0, -12)]
 expect hung([0, 0]) == [(0, 0), (1, 0)]
 
 test "along a line, items keep their order, and no line is left empty" (spans: List<(i8, u8)>) {
@@ -30,7 +35,7 @@ test "along a line, items keep their order, and no line is left empty" (spans: L
     .map(((offset, width)) => Span { offset, width: width % 20 + 5 })
     .sorted_by(span => -span.offset.abs())
 
-  places = hang(wanted)
+  places = hang(wanted.map(wish_for))
   for i, a in places {
     expect a.line == 0 or places.any(above => above.line == a.line - 1)
     for j, b in places {

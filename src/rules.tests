@@ -125,6 +125,18 @@ fn expect_true_wash(dispute: Dispute, chart: Reading) {
   }
 }
 
+fn expect_wider_gaps_farther_out(dispute: Dispute, chart: Reading) {
+  gaps = Map.of(dispute.entries, entry => (entry.label, (entry.left - entry.right).abs()))
+  for wide in chart.wash {
+    for narrow in chart.wash {
+      if wide.line != narrow.line or gaps[wide.label] <= gaps[narrow.label] { continue }
+
+      // Something of even width is centered between two columns, and so looks half a column off.
+      expect narrow.offset.abs() < wide.offset.abs().round_up(2)
+    }
+  }
+}
+
 fn expect_true_courtyard(dispute: Dispute, chart: Reading) {
   expect chart.bar == Glass {
     ruby: chart.wash.sum(hung => hung.glass.ruby),
@@ -141,6 +153,7 @@ fn expect_true_courtyard(dispute: Dispute, chart: Reading) {
 fn expect_true_chart(dispute: Dispute) {
   with_chart(dispute, chart => {
     expect_true_wash(dispute, chart)
+    expect_wider_gaps_farther_out(dispute, chart)
     expect_true_courtyard(dispute, chart)
     expect chart.uncovered == List.filled(8, dispute.uncovered_halves())
     expect chart.verdict == dispute.verdict()
@@ -185,4 +198,9 @@ test "the shutters and the verdict use the figures, and not the rounded panes" w
 test "the printed chart is true to a crowded wash" with scenarios {
   entries = entries_of(List.filled_by(60, at => (at * 37 % 101, at * at % 89)))
   expect_true_chart(Dispute { entries, is_ann_first: each(true, false), width: each(60, 80, 200) })
+}
+
+test "an item that slid in is still farther out than a narrower gap opposite" with scenarios {
+  entries = entries_of([(3, 0), (2, 0), (1, 2)], 1)
+  expect_true_chart(Dispute { entries, is_ann_first: each(true, false), width: 93 })
 }

@@ -2,7 +2,7 @@
 import ./amounts
 import ./garments { Garment, Pane }
 import ./labels
-import ./lines { Span }
+import ./lines { Span, Wish }
 import ./paints { Shade }
 import ./pictures { Picture }
 import ./quarrels { Item }
@@ -68,8 +68,10 @@ pub fn Wash.draw(self, edit picture: Picture, wall_width: Int) {
 fn Wash.arrange(self, reach: u16) -> List<List<Hanging>> {
   hangings = @hangings.sorted_by(hanging => -hanging.item.gap())
   offsets = lines.offsets(hangings.map(hanging => hanging.item), reach)
-  wanted =
-    List.filled_by(offsets.size, at => Span { offset: offsets[at], width: hangings[at].width() })
+  wanted = List.filled_by(offsets.size, at => Wish {
+    span: Span { offset: offsets[at], width: hangings[at].width() },
+    gap: hangings[at].item.gap(),
+  })
 
   var arranged = List<List<Hanging>>()
   for at, place in lines.hang(wanted) {
