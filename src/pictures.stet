@@ -23,6 +23,14 @@ pub fn Picture.add_rows(edit self, count: Size, paper: Scenery) -> Int {
   @rows.size - count
 }
 
+// Scenery may be drawn over, but glass and lettering never are. With no `paper`, the background
+// stays as it is.
+fn Picture.put(edit self, column: Int, row: Int, mark: Mark, ink: Paint, paper: Paint? = none) {
+  edit cell = @rows[row][column]
+  if cell.mark is not :stroke(_) { panic("a pane or a label would be drawn over") }
+  cell = Cell { mark, ink, paper: paper else cell.paper }
+}
+
 // Draws characters that are one column wide each. With no `paper`, the background stays as it is.
 pub fn Picture.draw(
   edit self,
@@ -32,32 +40,21 @@ pub fn Picture.draw(
   ink: Paint,
   paper: Paint? = none,
 ) {
-  for at, stroke in strokes.char_list() {
-    edit cell = @rows[row][column + at]
-    cell = Cell { mark: :stroke(stroke), ink, paper: paper else cell.paper }
-  }
+  for at, stroke in strokes.char_list() { @put(column + at, row, :stroke(stroke), ink, paper) }
 }
 
 pub fn Picture.set_pane(edit self, column: Int, row: Int, glass: Glass, shade: Shade) {
-  @rows[row][column] = Cell {
-    mark: :pane(glass),
-    ink: :scenery(:lead),
-    paper: :tinted(glass, shade),
-  }
+  @put(column, row, :pane(glass), :scenery(:lead), :tinted(glass, shade))
 }
 
 pub fn Picture.set_swatch(edit self, column: Int, row: Int, glass: Glass) {
-  edit cell = @rows[row][column]
-  cell.mark = :swatch(glass)
-  cell.ink = :tinted(glass, :bright)
+  @put(column, row, :swatch(glass), :tinted(glass, :bright))
 }
 
 // Writes a label, whose characters may be of any width.
 pub fn Picture.write(edit self, column: Int, row: Int, text: Str, ink: Paint) {
   for at in 0..unicode.display_width(text) {
-    edit cell = @rows[row][column + at]
-    cell.mark = if at == 0 { :words(text) } else { :covered }
-    cell.ink = ink
+    @put(column + at, row, if at == 0 { :words(text) } else { :covered }, ink)
   }
 }
 
