@@ -1,11 +1,12 @@
 // Puts the whole scene together.
 import ./agreement
+import ./amounts { Glass }
 import ./courtyard
 import ./houses { wall_width }
 import ./mirrors
 import ./pictures { Picture }
 import ./quarrels { Quarrel }
-import ./scales
+import ./scales { Scale }
 import ./wash { Wash }
 
 pub type Width = Int where 60 <= it <= 1000
@@ -30,8 +31,27 @@ pub proof fn swapping_mirrors_the_chart(quarrel: Quarrel, max_width: Width) {
   mirrors.twice_is_the_original()
 }
 
+// The one scale of the whole chart.
+fn scale_for(quarrel: Quarrel) -> Scale {
+  // Every figure fits, and some figure wouldn't on a finer round scale.
+  claim every item in quarrel.items { max(item.left, item.right) <= 100 * result }
+  claim any item in quarrel.items { scales.is_scale_for(result, max(item.left, item.right)) }
+
+  scales.choose(quarrel.items.map(item => max(item.left, item.right)).max() else 0)
+}
+
+// Each item's panes are in the picture twice: once on a line, and once in the bar.
+spec fn has_all_panes(picture: Picture, quarrel: Quarrel, scale: Scale) -> Bool {
+  every glass: Glass {
+    picture.panes(glass)
+      == 2 * quarrel.items.sum(item => scales.measure(item.split(), scale).of_glass(glass))
+  }
+}
+
 fn lay_out(quarrel: Quarrel, max_width: Width) -> Picture {
-  scale = scales.choose(quarrel.items.map(item => max(item.left, item.right)).max() else 0)
+  claim has_all_panes(result, quarrel, scale_for(quarrel))
+
+  scale = scale_for(quarrel)
   laundry = Wash(quarrel.items, scale)
   odd_width = max_width - (1 - max_width % 2)
 

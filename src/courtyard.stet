@@ -4,7 +4,7 @@ import ./amounts { Amount, Glass, Split }
 import ./garments { Pane, Spot }
 import ./labels
 import ./paints
-import ./pictures { Picture }
+import ./pictures { Picture, has_same_panes }
 import ./quarrels { Quarrel }
 import ./scales { Panes, Scale }
 
@@ -30,6 +30,13 @@ pub fn bar(wash: [Panes], max_width: Int) -> List<Pane> {
 }
 
 pub fn draw(edit picture: Picture, quarrel: Quarrel, wash: [Panes], scale: Scale) {
+  // `wash` is what's in the picture already, and the bar is that much again.
+  proved require every glass: Glass {
+    picture.panes(glass) == wash.sum(panes => panes.of_glass(glass))
+  }
+
+  claim every glass: Glass { picture.panes(glass) == 2 * (old picture).panes(glass) }
+
   draw_bar(edit picture, bar(wash, picture.width - 4))
   _ = picture.add_rows(1, :ground)
 
@@ -43,6 +50,10 @@ pub fn draw(edit picture: Picture, quarrel: Quarrel, wash: [Panes], scale: Scale
 }
 
 fn draw_bar(edit picture: Picture, panes: [Pane]) {
+  claim every glass: Glass {
+    picture.panes(glass) == (old picture).panes(glass) + panes.count(pane => pane.glass == glass)
+  }
+
   last = panes.last() else return
   width = last.spot.column + 1
   height = panes.count(pane => pane.spot.column == 0)
@@ -68,6 +79,8 @@ fn draw_ray(edit picture: Picture, column: Int, bar_top: Int, glass: Glass) {
 type Total { glass: Glass, amount: Amount, caption: Text, center: Int }
 
 fn draw_totals(edit picture: Picture, quarrel: Quarrel, totals: Split) {
+  claim has_same_panes(picture, old picture)
+
   side = picture.width / 6
   columns = [
     Total { glass: :ruby, amount: totals.ruby, caption: "only {quarrel.left}", center: side },

@@ -3,7 +3,7 @@ import unicode
 import ./agreement { Opening }
 import ./amounts { Glass }
 import ./labels
-import ./pictures { Picture }
+import ./pictures { Picture, has_same_panes }
 import ./quarrels { Quarrel }
 
 pub const wall_width = 12
@@ -14,6 +14,8 @@ const sun: List<Text> = ["·  ▄███▄  ·", " · ▀███▀ · "]
 
 // Adds the title, the names and the sun. Returns the row that the roofs belong in.
 pub fn draw_sky(edit picture: Picture, quarrel: Quarrel) -> Int {
+  claim has_same_panes(picture, old picture)
+
   _ = picture.add_rows(1, :sky)
   picture.add_paragraph(quarrel.title, :chalk, :sky)
 
@@ -44,6 +46,8 @@ fn draw_name(edit picture: Picture, rows: [Text], glass: Glass) {
 
 // Builds both houses, from their roofs down to the last row.
 pub fn draw(edit picture: Picture, roof_row: Int, opening: Opening) {
+  claim has_same_panes(picture, old picture)
+
   for column in [0, picture.width - wall_width] {
     picture.draw(column, roof_row, "▄".repeat(wall_width), :scenery(:trim))
     for row in roof_row + 1..picture.height() {

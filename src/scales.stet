@@ -1,5 +1,5 @@
 // The one scale that turns amounts into panes of glass.
-import ./amounts { Amount, Split, max_amount }
+import ./amounts { Amount, Glass, Split, max_amount }
 
 // The largest figure comes to at most this many panes, before each of its two colors is rounded.
 const largest_figure_panes = 100
@@ -13,6 +13,14 @@ pub type Scale = Int where 1 <= it <= max_amount
 pub data Panes { ruby: Size = 0, violet: Size = 0, blue: Size = 0 }
 
 pub fn Panes.total(self) -> Int { @ruby + @violet + @blue }
+
+pub spec fn Panes.of_glass(self, glass: Glass) -> Int {
+  match glass {
+    :ruby => @ruby
+    :violet => @violet
+    :blue => @blue
+  }
+}
 
 // True of 1, 2, 2.5 or 5 times a power of ten, as long as that's a whole number of millionths.
 spec fn is_round(amount: Int) -> Bool {

@@ -1,10 +1,10 @@
 // The lines between the houses, and the garments and labels that hang on them.
-import ./amounts
-import ./garments { Garment, Pane }
+import ./amounts { Glass }
+import ./garments { Garment, Pane, Spot }
 import ./labels
 import ./lines { Span, Wish }
 import ./paints { Shade }
-import ./pictures { Picture }
+import ./pictures { Picture, has_same_panes }
 import ./quarrels { Item }
 import ./scales { Panes, Scale }
 
@@ -15,6 +15,9 @@ const max_word_width = 21
 const fitting_width = 2
 
 type Hanging { item: Item, panes: Panes, garment: Garment, label: List<Text>, offset: Int = 0 }
+  claim every glass: Glass {
+    @garment.panes.count(pane => pane.glass == glass) == @panes.of_glass(glass)
+  }
 
 fn Hanging.width(self) -> Int {
   max(@garment.width, max(labels.widest(@label), figures_width(@item)))
@@ -30,6 +33,8 @@ fn figures_width(item: Item) -> Int {
 pub type Wash { hangings: List<Hanging> }
 
 pub fn Wash.new(items: [Item], scale: Scale) -> Wash {
+  claim result.panes() == items.map(item => scales.measure(item.split(), scale))
+
   hangings = items.map(item => {
     panes = scales.measure(item.split(), scale)
     label = labels.wrap(item.label, label_width, max_word_width)
@@ -52,7 +57,18 @@ pub fn Wash.min_width(self) -> Int { 2 * (@margin() + lines.min_distance) + 1 }
 
 // Adds the lines below what's there. The pulley line comes first, and takes two extra rows.
 pub fn Wash.draw(self, edit picture: Picture, wall_width: Int) {
-  for index, line in @arrange(u16(picture.middle() - wall_width - @margin())) {
+  claim every glass: Glass {
+    picture.panes(glass)
+      == (old picture).panes(glass) + @panes().sum(panes => panes.of_glass(glass))
+  }
+
+  arranged = @arrange(u16(picture.middle() - wall_width - @margin()))
+  for index, line in arranged {
+    invariant every glass: Glass {
+      picture.panes(glass)
+        == (old picture).panes(glass) + arranged[..index].sum(done => panes_in(done, glass))
+    }
+
     rope_row = if index == 0 {
       draw_pulley_line(edit picture, wall_width)
     } else {
@@ -60,12 +76,28 @@ pub fn Wash.draw(self, edit picture: Picture, wall_width: Int) {
     }
 
     _ = picture.add_rows((line.map(hanging => hanging.height()).max() else 0) + 1, :sky)
-    for hanging in line { hanging.draw(edit picture, rope_row) }
+    draw_hangings(edit picture, line, rope_row)
   }
+}
+
+fn draw_hangings(edit picture: Picture, line: [Hanging], rope_row: Int) {
+  claim every glass: Glass {
+    picture.panes(glass) == (old picture).panes(glass) + panes_in(line, glass)
+  }
+
+  for hanging in line { hanging.draw(edit picture, rope_row) }
+}
+
+spec fn panes_in(hangings: [Hanging], glass: Glass) -> Int {
+  hangings.sum(hanging => hanging.panes.of_glass(glass))
 }
 
 // Returns what hangs on each line.
 fn Wash.arrange(self, reach: u16) -> List<List<Hanging>> {
+  claim every glass: Glass {
+    result.sum(line => panes_in(line, glass)) == panes_in(@hangings, glass)
+  }
+
   hangings = @hangings.sorted_by(hanging => -hanging.item.gap())
   offsets = lines.offsets(hangings.map(hanging => hanging.item), reach)
   wanted = List.filled_by(offsets.size, at => Wish {
@@ -75,6 +107,10 @@ fn Wash.arrange(self, reach: u16) -> List<List<Hanging>> {
 
   var arranged = List<List<Hanging>>()
   for at, place in lines.hang(wanted) {
+    invariant every glass: Glass {
+      arranged.sum(line => panes_in(line, glass)) == panes_in(hangings[..at], glass)
+    }
+
     arranged.grow_to(place.line + 1, [])
     arranged[place.line].push(Hanging { ..hangings[at], offset: place.span.offset })
   }
@@ -103,18 +139,12 @@ fn draw_extra_line(edit picture: Picture, wall_width: Int) -> Int {
 }
 
 fn Hanging.draw(self, edit picture: Picture, rope_row: Int) {
-  center = picture.middle() + @offset
-  left = center - @garment.width / 2
-  for column in peg_columns(@garment) { picture.draw(left + column, rope_row, "╥", :scenery(:peg)) }
-
-  for pane in @garment.panes {
-    picture.set_pane(
-      left + pane.spot.column,
-      rope_row + 1 + pane.spot.row,
-      pane.glass,
-      glow(@garment, pane),
-    )
+  claim every glass: Glass {
+    picture.panes(glass) == (old picture).panes(glass) + @panes.of_glass(glass)
   }
+
+  center = picture.middle() + @offset
+  draw_garment(edit picture, center, rope_row, @garment)
 
   label_row = rope_row + 1 + @garment.height
   for at, text in @label {
@@ -122,6 +152,21 @@ fn Hanging.draw(self, edit picture: Picture, rope_row: Int) {
   }
 
   draw_figures(edit picture, center, label_row + @label.size, @item)
+}
+
+fn draw_garment(edit picture: Picture, center: Int, rope_row: Int, garment: Garment) {
+  claim every glass: Glass {
+    picture.panes(glass)
+      == (old picture).panes(glass) + garment.panes.count(pane => pane.glass == glass)
+  }
+
+  left = center - garment.width / 2
+  for column in peg_columns(garment) { picture.draw(left + column, rope_row, "╥", :scenery(:peg)) }
+
+  for pane in garment.panes {
+    Spot { column, row } = pane.spot
+    picture.set_pane(left + column, rope_row + 1 + row, pane.glass, glow(garment, pane))
+  }
 }
 
 // An item that's too small for a single pane still gets a peg.
@@ -138,6 +183,8 @@ fn glow(garment: Garment, pane: Pane) -> Shade {
 }
 
 fn draw_figures(edit picture: Picture, center: Int, row: Int, item: Item) {
+  claim has_same_panes(picture, old picture)
+
   left = amounts.format(item.left)
   sign = if item.left > item.right { ">" } else if item.left < item.right { "<" } else { "=" }
   start = center - figures_width(item) / 2
