@@ -5,23 +5,44 @@ import ./courtyard
 import ./houses { wall_width }
 import ./mirrors
 import ./pictures { Picture }
-import ./quarrels { Quarrel }
+import ./quarrels { Item, Quarrel }
 import ./scales { Scale }
-import ./wash { Wash }
+import ./wash { Wash, panes_due }
 
 pub type Width = Int where 60 <= it <= 1000
 
 // The picture has an odd width, so that it has a middle column. It's only wider than `max_width` if
 // very long figures need that.
 pub fn draw(quarrel: Quarrel, max_width: Width) -> Picture {
+  claim has_all_panes(result, quarrel, scale_for(quarrel))
+
   // Some choices have no symmetric answer, such as which way a tied sock points. So a quarrel is
   // always laid out with its names in sorted order, and then turned around if need be.
   if quarrel.left <= quarrel.right { return lay_out(quarrel, max_width) }
-  mirrors.reflect(lay_out(quarrel.swapped(), max_width))
+
+  swapped = quarrel.swapped()
+  chart = lay_out(swapped, max_width)
+  prove scale_for(swapped) == scale_for(quarrel)
+  proof swapping_exchanges_the_panes(quarrel.items, swapped.items, scale_for(quarrel))
+  mirrors.reflect(chart)
+}
+
+proof fn swapping_exchanges_the_panes(items: [Item], swapped: [Item], scale: Scale) {
+  require swapped.size == items.size
+  require every at, item in swapped {
+    item.left == items[at].right and item.right == items[at].left
+  }
+
+  claim panes_due(swapped, scale, :ruby) == panes_due(items, scale, :blue)
+  claim panes_due(swapped, scale, :violet) == panes_due(items, scale, :violet)
+  claim panes_due(swapped, scale, :blue) == panes_due(items, scale, :ruby)
+
+  if items.size > 0 {
+    swapping_exchanges_the_panes(items[..items.size - 1], swapped[..items.size - 1], scale)
+  }
 }
 
 pub proof fn swapping_mirrors_the_chart(quarrel: Quarrel, max_width: Width) {
-  require quarrel.left != quarrel.right
   claim if draw(quarrel, max_width) returns chart {
     if draw(quarrel.swapped(), max_width) returns swapped { swapped == mirrors.reflect(chart) }
   }
@@ -43,8 +64,7 @@ fn scale_for(quarrel: Quarrel) -> Scale {
 // Each item's panes are in the picture twice: once on a line, and once in the bar.
 spec fn has_all_panes(picture: Picture, quarrel: Quarrel, scale: Scale) -> Bool {
   every glass: Glass {
-    picture.panes(glass)
-      == 2 * quarrel.items.sum(item => scales.measure(item.split(), scale).of_glass(glass))
+    picture.panes(glass) == 2 * panes_due(quarrel.items, scale, glass)
   }
 }
 

@@ -10,10 +10,19 @@ pub fn Item.split(self) -> Split { amounts.split(@left, @right) }
 
 pub fn Item.gap(self) -> Int { (@right - @left).abs() }
 
-// `left` and `right` are the neighbors' names.
-pub data Quarrel { title: Text, left: Text, right: Text, items: List<Item> } where items.size >= 1
+// `left` and `right` are the neighbors' names. If they were the same, the chart couldn't tell who
+// had swapped.
+pub data Quarrel { title: Text, left: Text, right: Text, items: List<Item> }
+  where items.size >= 1, left != right
 
 pub fn Quarrel.swapped(self) -> Quarrel {
+  claim result.title == @title and result.left == @right and result.right == @left
+  claim result.items.size == @items.size and every at, item in result.items {
+    item.label == @items[at].label
+      and item.left == @items[at].right
+      and item.right == @items[at].left
+  }
+
   items = @items.map(item => Item { label: item.label, left: item.right, right: item.left })
   Quarrel { title: @title, left: @right, right: @left, items }
 }

@@ -32,8 +32,31 @@ fn figures_width(item: Item) -> Int {
 
 pub type Wash { hangings: List<Hanging> }
 
+// The panes of that glass which the item's figures call for.
+spec fn panes_for(item: Item, scale: Scale, glass: Glass) -> Int {
+  amount = match glass {
+    :ruby => max(item.left - item.right, 0)
+    :violet => min(item.left, item.right)
+    :blue => max(item.right - item.left, 0)
+  }
+
+  (amount + scale / 2) / scale
+}
+
+pub spec fn panes_due(items: [Item], scale: Scale, glass: Glass) -> Int {
+  items.sum(item => panes_for(item, scale, glass))
+}
+
 pub fn Wash.new(items: [Item], scale: Scale) -> Wash {
-  claim result.panes() == items.map(item => scales.measure(item.split(), scale))
+  claim result.panes().size == items.size and every at, item in items {
+    every glass: Glass {
+      result.panes()[at].of_glass(glass) == panes_for(item, scale, glass)
+    }
+  }
+
+  claim every glass: Glass {
+    result.panes().sum(panes => panes.of_glass(glass)) == panes_due(items, scale, glass)
+  }
 
   hangings = items.map(item => {
     panes = scales.measure(item.split(), scale)
