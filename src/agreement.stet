@@ -47,6 +47,14 @@ fn percent(totals: Split) -> Int {
 }
 
 pub fn verdict(totals: Split) -> Text {
+  claim (result == "They already agree on all of it.")
+    == (totals.violet > 0 and totals.ruby + totals.blue == 0)
+  claim (result == "They agree on none of it, so far.")
+    == (totals.violet == 0 and totals.ruby + totals.blue > 0)
+  claim if totals.ruby + totals.blue > 0 and 100 * totals.violet >= totals.total() {
+    result == "They already agree on {percent(totals)}% of it."
+  }
+
   if totals.total() == 0 { return "They agree that none of it is worth anything." }
   if totals.violet == 0 { return "They agree on none of it, so far." }
 

@@ -16,6 +16,12 @@ pub type Width = Int where 60 <= it <= 1000
 pub fn draw(quarrel: Quarrel, max_width: Width) -> Picture {
   claim has_all_panes(result, quarrel, scale_for(quarrel))
 
+  // The shutters are only shut if no item has anything shared, and only wide open if all are ties.
+  claim before houses.draw(_, _, opening) {
+    (if opening == 0 { quarrel.items.all(item => item.left == 0 or item.right == 0) })
+      and (if opening == agreement.wide_open { quarrel.items.all(item => item.left == item.right) })
+  }
+
   // Some choices have no symmetric answer, such as which way a tied sock points. So a quarrel is
   // always laid out with its names in sorted order, and then turned around if need be.
   if quarrel.left <= quarrel.right { return lay_out(quarrel, max_width) }
@@ -70,6 +76,9 @@ spec fn has_all_panes(picture: Picture, quarrel: Quarrel, scale: Scale) -> Bool 
 
 fn lay_out(quarrel: Quarrel, max_width: Width) -> Picture {
   claim has_all_panes(result, quarrel, scale_for(quarrel))
+  claim houses.draw called
+  claim before houses.draw(_, _, opening) { opening == agreement.opening(quarrel.totals()) }
+  claim courtyard.draw(quarrel: quarrel, scale: scale_for(quarrel)) called
 
   scale = scale_for(quarrel)
   laundry = Wash(quarrel.items, scale)

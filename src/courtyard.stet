@@ -36,6 +36,9 @@ pub fn draw(edit picture: Picture, quarrel: Quarrel, wash: [Panes], scale: Scale
   }
 
   claim every glass: Glass { picture.panes(glass) == 2 * (old picture).panes(glass) }
+  claim draw_totals(quarrel: quarrel, totals: quarrel.totals()) called
+  claim Picture.add_paragraph(text: agreement.verdict(quarrel.totals())) called
+  claim Picture.add_paragraph(text: scale_note(quarrel, scale)) called
 
   draw_bar(edit picture, bar(wash, picture.width - 4))
   _ = picture.add_rows(1, :ground)
@@ -112,6 +115,8 @@ fn draw_totals(edit picture: Picture, quarrel: Quarrel, totals: Split) {
 }
 
 fn scale_note(quarrel: Quarrel, scale: Scale) -> Text {
+  claim result.starts_with("One pane is worth {amounts.format(scale)}.")
+
   is_exact = quarrel.items.all(item => item.left % scale == 0 and item.right % scale == 0)
   rounding = if is_exact { "" } else { " Each color of a garment is rounded to whole panes." }
   "One pane is worth {amounts.format(scale)}.{rounding}"
