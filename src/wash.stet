@@ -115,11 +115,24 @@ spec fn panes_in(hangings: [Hanging], glass: Glass) -> Int {
   hangings.sum(hanging => hanging.panes.of_glass(glass))
 }
 
+// Each item is on the side of its higher figure, and farther out than any with a narrower gap.
+spec fn is_in_order(line: [Hanging]) -> Bool {
+  every a in line {
+    a.offset.sign() == (a.item.right - a.item.left).sign() and every b in line {
+      if (a.item.right - a.item.left).abs() > (b.item.right - b.item.left).abs() {
+        a.offset.abs() > b.offset.abs()
+      }
+    }
+  }
+}
+
 // Returns what hangs on each line.
 fn Wash.arrange(self, reach: u16) -> List<List<Hanging>> {
   claim every glass: Glass {
     result.sum(line => panes_in(line, glass)) == panes_in(@hangings, glass)
   }
+
+  claim every line in result { is_in_order(line) }
 
   hangings = @hangings.sorted_by(hanging => -hanging.item.gap())
   offsets = lines.offsets(hangings.map(hanging => hanging.item), reach)
@@ -129,7 +142,18 @@ fn Wash.arrange(self, reach: u16) -> List<List<Hanging>> {
   })
 
   var arranged = List<List<Hanging>>()
-  for at, place in lines.hang(wanted) {
+  places = lines.hang(wanted)
+  for at, place in places {
+    invariant every index, line in arranged {
+      every hung in line {
+        any i in 0..at {
+          places[i].line == index
+            and hung.item == hangings[i].item
+            and hung.offset == places[i].span.offset
+        }
+      }
+    }
+
     invariant every glass: Glass {
       arranged.sum(line => panes_in(line, glass)) == panes_in(hangings[..at], glass)
     }
