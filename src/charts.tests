@@ -213,3 +213,12 @@ test "whatever text is accepted can be drawn" (
     expect not printing.line(row, :plain).char_list().any(c => c.is_unsafe_to_print())
   }
 }
+
+test "each ray is the color of the glass that it falls on" {
+  picture = draw(quarrels.parse(",Ann,Bob\nCat,100,0\nDog,100,100\nFern,0,100"), 80)
+  rays = picture.rows.last_where(row => row.any(cell => cell.mark == :stroke('┊')))
+    else panic("there are rays")
+  var inks = rays.filter(cell => cell.mark == :stroke('┊')).map(cell => cell.ink)
+  inks.dedup()
+  expect inks == Glass.all.map(glass => Paint.tinted(glass, :beam))
+}

@@ -54,3 +54,12 @@ test "a sheet hangs lower at one corner, and has its color down one edge" {
     ......vvvvvvvbb
     """
 }
+
+test "up to 24 panes make a sock, up to 67 a shirt, and more a sheet" {
+  size = each(1..=max_panes)
+  top = sketch(sew(Panes { violet: size })).lines()[0].trim_chars(".")
+
+  // Only a shirt has a gap at the top, for the neck.
+  kind: Kind = if top.has('.') { :shirt } else if top.size <= 4 { :sock } else { :sheet }
+  expect kind == if size <= 24 { :sock } else if size <= 67 { :shirt } else { :sheet }
+}

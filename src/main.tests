@@ -1,5 +1,5 @@
 // These tests run the real main on a simulated machine.
-import server/scenarios { CommandResult, run_command }
+import server/scenarios { CommandResult, run_command, start_command }
 
 const chores = "Chores,Ann,Bob\nDishes,30,25\nCat,4,10\n"
 const sample_chart: Str = embed "../test/sample.out"
@@ -48,6 +48,20 @@ test "--width sets the width" with scenarios {
     rows = run_command("chores.csv --width 100").stdout.lines().map(row => row.char_count())
     expect rows.max() == 99
     expect run_command("chores.csv --width 59").exit_code == 2
+  })
+}
+
+test "the chart fills a terminal from 60 to 120 columns, and `-` reads what's typed"
+    with scenarios {
+  (columns, width) = each((40, 59), (61, 61), (100, 99), (120, 119), (300, 119))
+  with_tool(() => {
+    tool = start_command("- --plain", has_terminal: true)
+    tool.resize(columns, 24)
+    tool.type_text("Chores,Ann,Bob\rCat,4,10\r")
+    tool.close_input()
+    expect tool.wait_for_exit(1s) == 0
+    expect tool.stdout().contains("4 < 10")
+    expect tool.stdout().lines().map(row => row.char_count()).max() == width
   })
 }
 

@@ -12,6 +12,24 @@ test "reads the headings and the items" {
   expect parse(input) == Quarrel { title: "Chores", left: "Ann", right: "Bob", items }
 }
 
+test "every row becomes an item, in order, even if it repeats another" (
+  rows: List<(Bool, u8, u8)>,
+) {
+  if rows.is_empty() { return }
+
+  items = (rows + rows.reversed()).map(((is_cat, left, right)) => Item {
+    label: if is_cat { "Cat" } else { "Dishes" },
+    left: Int(left) * one,
+    right: Int(right) * one,
+  })
+
+  text = items.map(item => "\n{item.label},{item.left / one},{item.right / one}").join("")
+  expect parse("Chores,Ann,Bob{text}").items == items
+}
+
+expect parse("Chores,2026,Bob\nCat,1,2").left == "2026"
+expect parse("Chores,Ann,2027\nCat,1,2").right == "2027"
+
 fn label_of(cell: Str) -> Text { parse(",Ann,Bob\n{cell},1,2").items[0].label }
 
 expect label_of("\"Pots,\n  pans\"") == "Pots, pans"

@@ -15,9 +15,12 @@ pub data Hung {
 }
 
 pub data Reading {
+  width: Int,
   wash: List<Hung>,
   bar: Glass,
+  bar_rows: Int,
   totals: List<Text>,
+  captions: Text,
   uncovered: List<Int>,  // for each row of each window, the half columns that no shutter covers
   verdict: Text,
   scale_note: Text,
@@ -32,9 +35,12 @@ pub fn read(printed: Str) -> Reading {
   verdict = rows.find_last_where(row => row.contains("They ")) else panic("there's a verdict")
 
   Reading {
+    width: grid[roof].size,
     wash: read_wash(grid[roof + 4..ground + 1]),
     bar: count_glass(rows[ground + 1..key].join("")),
+    bar_rows: rows[ground + 1..key].count(row => count_glass(row) != count_glass("")),
     totals: rows[key - 1].words().map(word => Text(word)),
+    captions: rows[key].words().list().join(" "),
     uncovered: grid[roof + 2..roof + 6].flat_map(row => {
       [row[..wall_width], row.last_items(wall_width)].map(house => uncovered_halves(house))
     }),

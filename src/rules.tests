@@ -144,14 +144,30 @@ fn expect_true_courtyard(dispute: Dispute, chart: Reading) {
     blue: chart.wash.sum(hung => hung.glass.blue),
   }
 
+  // The bar is as thin as it can be, with two columns to spare at each end.
+  expect chart.bar_rows
+    == (chart.bar.ruby + chart.bar.violet + chart.bar.blue).ceil_div(chart.width - 4)
+
+  (first, second) = if dispute.is_ann_first { ("Ann", "Bob") } else { ("Bob", "Ann") }
+  expect chart.captions
+    == "\u{2571} only {first} \u{2571} ╳ shared ╳ \u{2572} only {second} \u{2572}"
+
   both = dispute.lower_sum()
   left = dispute.entries.sum(entry => entry.left)
   right = dispute.entries.sum(entry => entry.right)
   expect chart.totals == [decimal(left - both), decimal(both), decimal(right - both)]
 }
 
+// The walls and fittings take 28 columns, and an item has to be able to hang 3 from the middle.
+fn expect_asked_width(dispute: Dispute, chart: Reading) {
+  odd_width = dispute.width - Int(dispute.width % 2 == 0)
+  widest = dispute.entries.map(entry => entry.figures().size).max() else 0
+  expect chart.width == max(odd_width, 35 + widest - widest % 2)
+}
+
 fn expect_true_chart(dispute: Dispute) {
   with_chart(dispute, chart => {
+    expect_asked_width(dispute, chart)
     expect_true_wash(dispute, chart)
     expect_wider_gaps_farther_out(dispute, chart)
     expect_true_courtyard(dispute, chart)
@@ -180,6 +196,7 @@ test "the printed chart is true to the smallest and the largest figures" with sc
     [(201, 3)],
     [(trillion, 1)],
     [(trillion - 1, trillion)],
+    [(trillion - 2, trillion - 1)],
     [(third, 0), (third, third), (0, third)],
   )
 
