@@ -92,4 +92,8 @@ table exchange(glass: Glass) -> Glass {
 
 pub proof fn twice_is_the_original() {
   claim every picture: Picture { reflect(reflect(picture)) == picture }
+
+  // These steps keep the search short.
+  prove every cell: Cell { reflect_cell(reflect_cell(cell)) == cell }
+  prove every row: List<Cell> { reflect_row(reflect_row(row)) == row }
 }

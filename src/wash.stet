@@ -158,11 +158,21 @@ fn Wash.arrange(self, reach: u16) -> List<List<Hanging>> {
       arranged.sum(line => panes_in(line, glass)) == panes_in(hangings[..at], glass)
     }
 
-    arranged.grow_to(place.line + 1, [])
-    arranged[place.line].push(Hanging { ..hangings[at], offset: place.span.offset })
+    add_to_line(edit arranged, place.line, Hanging { ..hangings[at], offset: place.span.offset })
   }
 
   arranged
+}
+
+// Strings more lines if there aren't that many yet.
+fn add_to_line(edit arranged: List<List<Hanging>>, index: Size, take hanging: Hanging) {
+  claim every glass: Glass {
+    arranged.sum(line => panes_in(line, glass))
+      == (old arranged).sum(line => panes_in(line, glass)) + (old hanging).panes.of_glass(glass)
+  }
+
+  arranged.grow_to(index + 1, [])
+  arranged[index].push(hanging)
 }
 
 // Returns the row of the lower strand, which the wash hangs from.
