@@ -95,6 +95,8 @@ pub fn glaze(spots: [Spot], panes: Panes) -> List<Pane> {
   var glazed = List<Pane>()
   for at, spot in spots {
     invariant glazed.count(pane => pane.glass == :ruby) == min(at, panes.ruby)
+
+    // Violet begins once the ruby has run out.
     invariant glazed.count(pane => pane.glass == :violet)
       == (at - panes.ruby).clamp(0, panes.violet)
 

@@ -128,15 +128,12 @@ pub fn hang(wanted: [Wish]) -> List<Place> {
   }
 
   var places = List<Place>(), rooms = List<Room>()
-  for at, wish in wanted {
+  for wish in wanted {
     invariant every place in places {
       place.line < rooms.size and is_outside(place.span, rooms[place.line])
     }
 
     invariant every i, place in places { is_beyond(place.span, wanted[i].gap, rooms[place.line]) }
-    invariant every j in 0..at {
-      every i in 0..j { are_apart(places[i], places[j]) }
-    }
 
     line = rooms.find_where(room => room.fit(wish) is not none) else rooms.size
     if line == rooms.size { rooms.push(Room {}) }

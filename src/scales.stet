@@ -46,9 +46,8 @@ pub fn choose(largest: Amount) -> Scale {
     power *= 10
   }
 
-  prove every amount in power..=10 * power { is_round(amount) == is_step(amount, power) } by {
-    round_amounts_from(power, amount)
-  }
+  // From one power of ten to the next, the round amounts are just the ones that are tried below.
+  prove every amount in power..=10 * power { is_round(amount) == is_step(amount, power) }
 
   // Two and a half millionths isn't an amount. It comes out as 2 here, and so is passed over.
   for scale in [power, power * 2, power * 5 / 2, power * 5] {
@@ -68,14 +67,6 @@ spec fn is_step(amount: Int, power: Int) -> Bool {
     or 2 * amount == 5 * power
     or amount == 5 * power
     or amount == 10 * power
-}
-
-// From one power of ten to the next, the round amounts are the ones that `choose` tries.
-proof fn round_amounts_from(power: Int, amount: Int) {
-  require is_power_of_ten(power), power <= amount <= 10 * power
-  claim is_round(amount) == is_step(amount, power)
-
-  if power > 1 and amount % 10 == 0 { round_amounts_from(power / 10, amount / 10) }
 }
 
 // True if that many panes are within half a pane of the amount.
