@@ -21,11 +21,13 @@
 - Agreement is the sum of the lower figures over the sum of the higher ones. The shutters and the
   percentage use the exact figures, not the rounded panes. All zeros count as complete agreement.
 - A pane is one character cell. It's worth the smallest round amount (1, 2, 2.5 or 5 times a power of
-  ten) that fits the largest figure in 100 panes. The chart says what that is, and if it rounded.
+  ten) that fits the largest figure in 100 panes. The chart says what that is, and if it rounded. An
+  amount is a whole number of millionths, so the finest scales are 1, 2, 5 and 10 of those.
 - Up to 24 panes make a sock, up to 67 a shirt, and more a sheet. An item too small for a pane is a
   bare peg with its label and figures.
 - Items are hung widest gap first, each on the first line with room. Along a line, a wider gap is
-  farther from the middle, but the distance isn't to scale. Ties each need a line's middle.
+  farther from the middle, whichever sides the two are on, but the distance isn't to scale. Something
+  of even width is centered half a column off its place. Ties each need a line's middle.
 - The bar grows thicker as the wash grows, and its last column may be short.
 - The chart fills the terminal from 60 up to 120 columns, or 80 in a pipe, less one if that's even.
   It's wider only if very long figures need the room.

@@ -25,17 +25,23 @@ or a file that can't be read.
 
 ## How sure it is
 
-Proved:
-- An item's violet is the lower figure, its ruby or blue is the difference, and the totals are the
-  exact sums of those.
-- Each color is measured to the nearest pane, and a garment is given exactly those panes. The bar is
-  given exactly as many of each color as the garments that it sums.
-- An item's place is on the side of the higher figure, or in the middle for a tie, and no two places
-  on a line overlap.
-- The swapped quarrel's picture is the reflection of the original's, whenever both can be drawn.
-- The shutters' setting never drops as the shared part grows. It's shut only if nothing is shared, and
-  wide open only if everything is. The percentage is rounded down.
+The proofs start from a quarrel that has been read, and end at the grid of cells that's printed. They
+hold for any chart that gets drawn. That every accepted input can be drawn is only tested.
 
-Only tested: reading the input, and drawing and printing all of the above. That includes that one
-scale is used throughout, that no pane or label is lost or drawn over, and that the reflection looks
-like a mirror image with ruby and blue exchanged. Drawing outside the picture is checked at run time.
+| Rule | Proved | Only tested |
+|-|-|-|
+| Scale | It's the smallest round amount that fits every figure in 100 panes, and it's the one that the chart's note names. | How the number is written, and whether the note says that it rounded. |
+| Area | Violet is the lower figure, and ruby or blue is the difference. Each is measured to the nearest pane, and the wash on the grid has just that many panes of each color in all. | That each garment on the grid has its own item's panes, with that item's label and figures under it. Its shape. |
+| Bar | It adds as many panes of each color to the grid as the wash has. The totals are the exact sums of the figures. | The bar's shape, and how the totals are written under it. |
+| Place | An item is given a place on the side of its higher figure, or in the middle for a tie. Along a line, a wider gap gets a place farther from the middle. No two places overlap. | That an item is drawn at its place, and fits in it. |
+| Swap | The swapped quarrel's grid is the original's with each row reversed, and ruby and blue exchanged. | That lopsided characters, such as `<` and `╭`, are turned around. |
+| Shutters | The houses are given the setting for the exact totals. It never drops as the shared part grows. It's shut only if nothing is shared, and wide open only if everything is. | How each setting is drawn. |
+| Verdict | It's worked out from the exact totals. It says that they agree on all of it, or on none of it, only if that's so. A percentage is rounded down. | Its words for less than 1%, and for all zeros. |
+| Color | Every shade of ruby, violet or blue has a palette code of that color, and no scenery does. | That each cell gets its own color's code on the terminal. |
+
+Reading the input, the options, wrapping labels in full and printing are only tested. Two test files
+run the real command and read back what it printed: [src/rules.tests](src/rules.tests) compares the
+chart with a slow model of the rules, and [src/colors.tests](src/colors.tests) follows its escape codes.
+
+Checked at run time, on every chart: nothing is drawn outside the grid, or over a pane or a label. The
+program would stop with a panic first. The proof of the pane counts relies on that check.
