@@ -12,6 +12,17 @@ test "reads the headings and the items" {
   expect parse(input) == Quarrel { title: "Chores", left: "Ann", right: "Bob", items }
 }
 
+test "punctuation in the words, or a line of spaces, doesn't hide the separator" {
+  input = each(
+    "Rent, bills, food, etc\tAnn\tBob\nGas, water\t1\t2\n",
+    "Chores|Smith, Ann|Jones, Bob\nPots, pans|1|2\n",
+    "Wash; dry; iron; fold,Ann,Bob\nSocks; shirts,1,2\n",
+    "Chores;Ann;Bob\n \nCat;1;2\n",
+    "Chores,\tAnn,\tBob\nCat,\t1,\t2\n",
+  )
+  expect parse(input).items.map(item => (item.left, item.right)) == [(one, 2 * one)]
+}
+
 test "every row becomes an item, in order, even if it repeats another" (
   rows: List<(Bool, u8, u8)>,
 ) {
