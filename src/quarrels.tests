@@ -38,6 +38,65 @@ test "every row becomes an item, in order, even if it repeats another" (
   expect parse("Chores,Ann,Bob{text}").items == items
 }
 
+table Divider | character: csv.Separator {
+  comma       | ','
+  semicolon   | ';'
+  tab         | '\t'
+  bar         | '|'
+}
+
+// What can come between the words of a title, a name or a label.
+table Joint | text: Str {
+  space     | " "
+  comma     | ", "
+  semicolon | ";"
+  bar       | "|"
+  quote     | "\""
+}
+
+type Joints = List<Joint> where it.size <= 4
+type Entries = List<(Joints, u8, u8)> where 1 <= it.size <= 4
+type Sheet { heading: [Joints; 3], entries: Entries, divider: Divider, has_blank_lines: Bool }
+
+fn phrase(word: Str, joints: [Joint]) -> Text {
+  joints.map(joint => "{word}{joint.text}").join("") + word
+}
+
+fn Sheet.quarrel(self) -> Quarrel {
+  Quarrel {
+    title: phrase("Chores", @heading[0]),
+    left: phrase("Ann", @heading[1]),
+    right: phrase("Bob", @heading[2]),
+    items: @entries.map(((joints, left, right)) => Item {
+      label: phrase("Cat", joints),
+      left: Int(left) * one,
+      right: Int(right) * one,
+    }),
+  }
+}
+
+fn Sheet.line(self, cells: [Text]) -> Text {
+  var writer = csv.Writer.for_programs(@divider.character)
+  writer.write_row(cells)
+  writer.take_text() + if @has_blank_lines { " \n" } else { "" }
+}
+
+fn Sheet.text(self) -> Text {
+  quarrel = @quarrel()
+  rows = quarrel.items.map(item => @line([item.label, "{item.left / one}", "{item.right / one}"]))
+  @line([quarrel.title, quarrel.left, quarrel.right]) + rows.join("")
+}
+
+test "any quarrel reads back, whichever separator it's written with" (sheet: Sheet) {
+  expect parse(sheet.text()) == sheet.quarrel()
+}
+
+test "a wrong figure is blamed on its own line, whichever the separator" (sheet: Sheet) {
+  line = sheet.text().lines().size + 1
+  input = sheet.text() + sheet.line(["Dog", "1", "lots"])
+  expect parse(input) fails Problem.bad_figure(line, "lots")
+}
+
 expect parse("Chores,2026,Bob\nCat,1,2").left == "2026"
 expect parse("Chores,Ann,2027\nCat,1,2").right == "2027"
 
