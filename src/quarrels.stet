@@ -66,7 +66,7 @@ pub fn Problem.message(self) -> Text {
 // Reads a row of headings, and then a row for each item.
 pub fn parse(input: [u8]) -> Quarrel {
   text = input.utf8() else fail Problem.not_utf8
-  rows = read_rows(text) catch e { fail Problem.bad_csv(e) }
+  rows = read_rows(text, find_separator(text)) catch e { fail Problem.bad_csv(e) }
   heading = rows.first() else fail Problem.no_names
   (title, left, right) = heading.three_cells()
 
@@ -84,9 +84,20 @@ pub fn parse(input: [u8]) -> Quarrel {
 
 type Row { line: Int, cells: List<Text> }
 
+// Words can have any separator in them, but only the real one comes between two figures. If there
+// are no such figures, the text will be refused, and a guess is enough to say why.
+fn find_separator(text: Str) -> csv.Separator {
+  guess = csv.guess_separator(text)
+  for separator in [guess, ',', ';', '\t', '|'] {
+    rows = read_rows(text, separator) catch _ { continue }
+    if rows.any(row => row.has_two_figures()) { return separator }
+  }
+
+  guess
+}
+
 // Leaves out the rows that have nothing in them.
-fn read_rows(text: Str) -> List<Row> {
-  separator = csv.guess_separator(text)
+fn read_rows(text: Str, separator: csv.Separator) -> List<Row> {
   leniency = csv.Leniency { quotes: :allow_bare, trim_around_quotes: true }
   strict = csv.repair(text, separator, leniency)
   var reader = csv.reader(strict, separator), rows = List<Row>()
@@ -96,6 +107,10 @@ fn read_rows(text: Str) -> List<Row> {
   }
 
   rows
+}
+
+fn Row.has_two_figures(self) -> Bool {
+  @cells.size == 3 and @cells[1..].all(cell => amounts.parse(cell) is not none)
 }
 
 fn Row.three_cells(self) -> (Text, Text, Text) {
