@@ -45,3 +45,9 @@ test "along a line, items keep their order, and no line is left empty" (spans: L
     }
   }
 }
+
+// Searching every line for every item would take minutes, and run out of this test's time.
+test "200,000 ties are hung without delay" {
+  places = hang(List.filled(200_000, wish_for(Span { offset: 0, width: 10 })))
+  expect places.last()?.line == 199_999
+}
