@@ -51,3 +51,67 @@ test "200,000 ties are hung without delay" {
   places = hang(List.filled(200_000, wish_for(Span { offset: 0, width: 10 })))
   expect places.last()?.line == 199_999
 }
+
+type Crowd = one_side | both_sides | all_alike
+
+test "a crowd of any sort is hung without delay" {
+  crowd = each(Crowd.all)
+  items = List.filled_by(100_000, at => match crowd {
+    :one_side => Item { label: "", left: 100_000 - at, right: 0 }
+    :both_sides => Item { label: "", left: at % 2 * 2 * (100_000 - at), right: 100_000 - at }
+    :all_alike => Item { label: "", left: 1, right: 2 }
+  })
+
+  placed = offsets(items, 20)
+  wanted = List.filled_by(items.size, at => Wish {
+    span: Span { offset: placed[at], width: 5 + at % 17 },
+    gap: items[at].gap(),
+  })
+
+  expect hang(wanted).size == items.size
+}
+
+// Tries every column from the wish inward, against everything that hangs on the line.
+fn free_offset(wish: Wish, line: [Wish]) -> Int? {
+  wanted = wish.span.offset
+  for distance in reverse 0..=wanted.abs() {
+    if distance < wanted.abs() and (distance < 3 or 2 * distance < wanted.abs()) { break }
+
+    start = distance * wanted.sign() - wish.span.width / 2
+    is_free = line.all(other => {
+      other_start = other.span.offset - other.span.width / 2
+      is_inside = if other.span.offset > 0 {
+        start + wish.span.width + 2 <= other_start
+      } else {
+        other_start + other.span.width + 2 <= start
+      }
+
+      is_inside and distance + Int(wish.gap != other.gap) <= other.span.offset.abs()
+    })
+
+    if is_free { return distance * wanted.sign() }
+  }
+
+  none
+}
+
+// With so few of each, items often want the same span, whether or not their gaps are the same.
+type Difference = Int where -12 <= it <= 12
+type Bulk = Int where 0 <= it <= 2
+
+test "each item is on the first line with room, and as far out as it can be" (
+  wash: List<(Difference, Bulk)>,
+) {
+  wanted = wash.sorted_by(((difference, _)) => -difference.abs()).map(((difference, bulk)) => Wish {
+    span: Span { offset: 8 * difference.sign() + difference / 3 * 5, width: 5 + 5 * bulk },
+    gap: difference.abs(),
+  })
+
+  var strung = List.filled(wanted.size, List<Wish>())
+  for at, place in hang(wanted) {
+    wish = wanted[at]
+    expect strung.find_where(line => free_offset(wish, line) is not none) == place.line
+    expect free_offset(wish, strung[place.line]) == place.span.offset
+    strung[place.line].push(Wish { ..wish, span: place.span })
+  }
+}
