@@ -128,6 +128,9 @@ pub fn hang(wanted: [Wish]) -> List<Place> {
   }
 
   var places = List<Place>(), rooms = List<Room>()
+
+  // Lines only fill up, so the search for a span carries on from where it last ended.
+  var last_lines = Map<Span, Size>()
   for wish in wanted {
     invariant every place in places {
       place.line < rooms.size and is_outside(place.span, rooms[place.line])
@@ -135,7 +138,8 @@ pub fn hang(wanted: [Wish]) -> List<Place> {
 
     invariant every i, place in places { is_beyond(place.span, wanted[i].gap, rooms[place.line]) }
 
-    line = rooms.find_where(room => room.fit(wish) is not none) else rooms.size
+    edit line = last_lines.get_or_insert(wish.span, 0)
+    while line < rooms.size and rooms[line].fit(wish) is none { line += 1 }
     if line == rooms.size { rooms.push(Room {}) }
 
     span = rooms[line].fit(wish) else panic("anything fits on an empty line")
