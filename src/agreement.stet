@@ -10,6 +10,12 @@ pub fn opening(totals: Split) -> Opening {
   claim (result == wide_open) == (totals.ruby == 0 and totals.blue == 0)
   claim (result == 0) == (totals.violet == 0 and totals.total() > 0)
 
+  // In between, each seventh that's shared is one more step.
+  claim if 0 < result < wide_open {
+    spec whole = totals.ruby + totals.violet + totals.blue
+    (result - 1) * whole <= 7 * totals.violet < result * whole
+  }
+
   if totals.violet == totals.total() { return wide_open }
   if totals.violet == 0 { return 0 }
   1 + share(totals, wide_open - 1)

@@ -61,6 +61,10 @@ pub fn Picture.draw(
 }
 
 pub fn Picture.set_pane(edit self, column: Int, row: Int, glass: Glass, shade: Shade) {
+  // Panes are counted by their marks, but it's the paper that a terminal shows.
+  claim @rows[row][column].mark == :pane(glass)
+    and @rows[row][column].paper == :tinted(glass, shade)
+
   @put(column, row, :pane(glass), :scenery(:lead), :tinted(glass, shade))
 }
 

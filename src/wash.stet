@@ -132,6 +132,8 @@ fn Wash.arrange(self, reach: u16) -> List<List<Hanging>> {
     result.sum(line => panes_in(line, glass)) == panes_in(@hangings, glass)
   }
 
+  // Counting panes would miss an item that's too small to have any.
+  claim result.sum(line => line.size) == @hangings.size
   claim every line in result { is_in_order(line) }
 
   hangings = @hangings.sorted_by(hanging => -hanging.item.gap())
@@ -158,6 +160,8 @@ fn Wash.arrange(self, reach: u16) -> List<List<Hanging>> {
       arranged.sum(line => panes_in(line, glass)) == panes_in(hangings[..at], glass)
     }
 
+    invariant arranged.sum(line => line.size) == at
+
     add_to_line(edit arranged, place.line, Hanging { ..hangings[at], offset: place.span.offset })
   }
 
@@ -170,6 +174,8 @@ fn add_to_line(edit arranged: List<List<Hanging>>, index: Size, take hanging: Ha
     arranged.sum(line => panes_in(line, glass))
       == (old arranged).sum(line => panes_in(line, glass)) + (old hanging).panes.of_glass(glass)
   }
+
+  claim arranged.sum(line => line.size) == (old arranged).sum(line => line.size) + 1
 
   arranged.grow_to(index + 1, [])
   arranged[index].push(hanging)
