@@ -64,7 +64,8 @@ fn scale_for(quarrel: Quarrel) -> Scale {
   claim every item in quarrel.items { max(item.left, item.right) <= 100 * result }
   claim any item in quarrel.items { scales.is_scale_for(result, max(item.left, item.right)) }
 
-  scales.choose(quarrel.items.map(item => max(item.left, item.right)).max() else 0)
+  higher_figures = quarrel.items.map(item => max(item.left, item.right))
+  scales.choose(higher_figures.max() else panic("a quarrel has an item"))
 }
 
 // Each item's panes are in the picture twice: once on a line, and once in the bar.

@@ -98,7 +98,8 @@ pub fn Wash.draw(self, edit picture: Picture, wall_width: Int) {
       draw_extra_line(edit picture, wall_width)
     }
 
-    _ = picture.add_rows((line.map(hanging => hanging.height()).max() else 0) + 1, :sky)
+    height = line.map(hanging => hanging.height()).max() else panic("no line is left empty")
+    _ = picture.add_rows(height + 1, :sky)
     draw_hangings(edit picture, line, rope_row)
   }
 }
