@@ -1,10 +1,17 @@
 # Notes
 
 ## Open questions
-- The spec asks for one scale and an exact sum, but a terminal can only color whole cells. Here each
-  color of a garment is rounded to the nearest pane, and the bar is made of those same panes. The
-  printed numbers are never rounded. So when many items are far smaller than the largest, the bar's
-  proportions can differ from the printed totals. Should the bar follow the totals instead?
+- Should the bar follow the exact totals? A terminal can only color whole cells, so each color of a
+  garment is rounded to the nearest pane, and the bar is made of those same panes. The errors add up.
+  With one item at 1000 and 1000, and a hundred at 4 and 0, the bar is all violet, though the verdict
+  says 71%. The shutters follow the verdict, so they're less open than over the 90% violet bar of 1000
+  and 900. The alternative is to share out the leftover panes, so that each color of the bar is within
+  half a pane of its total. Then two items with the same figures could have different areas.
+- Should a garment's size follow its higher figure? Its two colors are rounded separately, so it can
+  be a whole pane off: at 10 a pane, 30 and 15 make four panes, and 34 and 34 make three. The
+  alternative is to round the two figures, and then it's the cuff that can be a pane off.
+- The spec makes every item a garment, on one scale. An item with less than half a pane of each color
+  is a bare peg here. The alternative is to give it one pane, which overstates it.
 - The spec doesn't say what a negative figure would look like. It has no area, so it's refused.
 
 ## Rules that must always hold
@@ -32,6 +39,7 @@
 - The chart fills the terminal from 60 up to 120 columns, or 80 in a pipe, less one if that's even.
   It's wider only if very long figures need the room.
 - Labels wrap at 12 columns, and a word is only broken past 21. Control characters show as U+FFFD.
+- The separator is whichever one comes between two figures, so the words may have the others in them.
 - The two names have to differ, and can't both be numbers, since that's likely a forgotten heading.
 - The higher figures may add up to a trillion at most, so that the sums stay exact.
 - `-` as the file reads standard input even from a terminal, and never falls back to the sample.

@@ -21,23 +21,25 @@ plain numbers from 0 up, with at most six decimals. With no input, it draws the 
 A terminal gets 256 colors. A pipe, `NO_COLOR` or `--plain` gets textures, where ruby `╱` and blue `╲`
 cross to make violet `╳`, and `--color` keeps the colors in a pipe. [test/sample.out](test/sample.out)
 is the sample in textures. It exits with 1 for a mistake in the input, and with 2 for a wrong option
-or a file that can't be read.
+or a file that can't be read. If the chart can't be written, as on a full disk, it exits with 101.
 
 ## How sure it is
 
-The proofs start from a quarrel that has been read, and end at the grid of cells that's printed. They
-hold for any chart that gets drawn. That every accepted input can be drawn is only tested.
+The proofs start from a quarrel that has been read. For the panes and the swap, they end at the grid of
+cells that's printed. For the shutters, the totals, the verdict and the note on the scale, they end at
+the call that draws each, and that it shows on the grid is only tested. They hold for any chart that
+gets drawn. That every accepted input can be drawn is only tested.
 
 | Rule | Proved | Only tested |
 |-|-|-|
-| Scale | It's the smallest round amount that fits every figure in 100 panes, and it's the one that the chart's note names. | How the number is written, and whether the note says that it rounded. |
+| Scale | It's the smallest round amount that fits every figure in 100 panes, and it's the one that the note is given. | How the number is written, and whether the note says that it rounded. |
 | Area | Violet is the lower figure, and ruby or blue is the difference. Each is measured to the nearest pane, and the wash on the grid has just that many panes of each color in all. | That each garment on the grid has its own item's panes, with that item's label and figures under it. Its shape. |
 | Bar | It adds as many panes of each color to the grid as the wash has. The totals are the exact sums of the figures. | The bar's shape, and how the totals are written under it. |
-| Place | An item is given a place on the side of its higher figure, or in the middle for a tie. Along a line, a wider gap gets a place farther from the middle. No two places overlap. | That an item is drawn at its place, and fits in it. |
+| Place | The lines hold as many items as the quarrel has. Each is given a place on the side of its higher figure, or in the middle for a tie. Along a line, a wider gap gets a place farther from the middle. No two places overlap. | That an item is on the first line with room, is drawn at its place, and fits in it. |
 | Swap | The swapped quarrel's grid is the original's with each row reversed, and ruby and blue exchanged. | That lopsided characters, such as `<` and `╭`, are turned around. |
-| Shutters | The houses are given the setting for the exact totals. It never drops as the shared part grows. It's shut only if nothing is shared, and wide open only if everything is. | How each setting is drawn. |
+| Shutters | The houses are given the setting for the exact totals. It never drops as the shared part grows. It's shut only if nothing is shared, and wide open only if everything is. In between, it goes up a step for each seventh that's shared. | How each setting is drawn. |
 | Verdict | It's worked out from the exact totals. It says that they agree on all of it, or on none of it, only if that's so. A percentage is rounded down. | Its words for less than 1%, and for all zeros. |
-| Color | Every shade of ruby, violet or blue has a palette code of that color, and no scenery does. | That each cell gets its own color's code on the terminal. |
+| Color | Every shade of ruby, violet or blue has a palette code of that color, and no scenery does. A pane is set in a shade of its own glass. | That each cell gets its own color's code on the terminal. |
 
 Reading the input, the options, wrapping labels in full and printing are only tested. Two test files
 run the real command and read back what it printed: [src/rules.tests](src/rules.tests) compares the
