@@ -94,6 +94,7 @@ pub fn glaze(spots: [Spot], panes: Panes) -> List<Pane> {
 
   var glazed = List<Pane>()
   for at, spot in spots {
+    // Ruby comes first.
     invariant glazed.count(pane => pane.glass == :ruby) == min(at, panes.ruby)
 
     // Violet begins once the ruby has run out.

@@ -227,7 +227,13 @@ fn draw_garment(edit picture: Picture, center: Int, rope_row: Int, garment: Garm
   left = center - garment.width / 2
   for column in peg_columns(garment) { picture.draw(left + column, rope_row, "╥", :scenery(:peg)) }
 
-  for pane in garment.panes {
+  for at, pane in garment.panes {
+    // This keeps the search short.
+    invariant every glass: Glass {
+      picture.panes(glass)
+        == (old picture).panes(glass) + garment.panes[..at].count(done => done.glass == glass)
+    }
+
     Spot { column, row } = pane.spot
     picture.set_pane(left + column, rope_row + 1 + row, pane.glass, glow(garment, pane))
   }
