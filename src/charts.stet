@@ -82,10 +82,11 @@ fn lay_out(quarrel: Quarrel, max_width: Width) -> Picture {
   claim courtyard.draw(quarrel: quarrel, scale: scale_for(quarrel)) called
 
   scale = scale_for(quarrel)
-  laundry = Wash(quarrel.items, scale)
   odd_width = max_width - (1 - max_width % 2)
+  width = max(odd_width, wash.min_width(quarrel.items) + 2 * wall_width)
+  laundry = Wash(quarrel.items, scale, width - 2 * wall_width)
 
-  var picture = Picture { width: max(odd_width, laundry.min_width() + 2 * wall_width) }
+  var picture = Picture { width }
   roof_row = houses.draw_sky(edit picture, quarrel)
   laundry.draw(edit picture, wall_width)
   houses.draw(edit picture, roof_row, agreement.opening(quarrel.totals()))

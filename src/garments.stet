@@ -1,6 +1,6 @@
 // The shapes of the wash. A garment has exactly the panes that it's given.
 import ./amounts { Glass }
-import ./scales { Panes }
+import ./scales { Panes, max_panes }
 
 type Kind = sock | shirt | sheet
 
@@ -61,19 +61,32 @@ fn pattern(min_panes: Int, kind: Kind, drawing: Str) -> Pattern {
   Pattern { min_panes, kind, rows: drawing.lines().map(row => Text(row)) }
 }
 
+// A garment with more panes than the usual scale ever gives is a sheet that's cut to fit its room.
+pub fn is_large(size: Int) -> Bool { size > max_panes }
+
+fn pattern_for(size: Int, room: Int) -> Pattern {
+  if not is_large(size) {
+    return patterns.last_where(each => each.min_panes <= size) else panic("a size isn't negative")
+  }
+
+  // That's about three times as many columns as rows.
+  columns = min((3 * size).isqrt(), room)
+  pattern(size, :sheet, "{"=".repeat(columns)}\n.{"a".repeat(columns - 1)}")
+}
+
 // Counted from the garment's top left corner.
 pub data Spot { column: Int, row: Int }
 pub data Pane { spot: Spot, glass: Glass }
 pub data Garment { width: Int, height: Int, panes: List<Pane> }
 
 // A toe or a colored sleeve points to the neighbor whose color the garment has, or else to the
-// right.
-pub fn sew(panes: Panes) -> Garment {
+// right. A large sheet is at most `room` columns wide.
+pub fn sew(panes: Panes, room: Int) -> Garment {
   claim result.panes.count(pane => pane.glass == :ruby) == panes.ruby
   claim result.panes.count(pane => pane.glass == :violet) == panes.violet
   claim result.panes.count(pane => pane.glass == :blue) == panes.blue
 
-  spots = cut(panes.total())
+  spots = cut(panes.total(), room)
   width = (spots.map(spot => spot.column + 1).max() else 0)
   height = (spots.map(spot => spot.row + 1).max() else 0)
   ruby_to_blue = if panes.ruby > 0 {
@@ -119,8 +132,8 @@ pub fn glaze(spots: [Spot], panes: Panes) -> List<Pane> {
 }
 
 // Returns the spots of a garment that faces right, with its cuff last.
-fn cut(size: Int) -> List<Spot> {
-  chosen = patterns.last_where(each => each.min_panes <= size) else panic("a size isn't negative")
+fn cut(size: Int, room: Int) -> List<Spot> {
+  chosen = pattern_for(size, room)
   var marked = List<(u8, Spot)>()
   for row, marks in chosen.stretched(size) {
     for column, mark in marks.bytes {

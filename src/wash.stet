@@ -19,9 +19,9 @@ type Hanging { item: Item, panes: Panes, garment: Garment, label: List<Text>, of
     @garment.panes.count(pane => pane.glass == glass) == @panes.of_glass(glass)
   }
 
-fn Hanging.width(self) -> Int {
-  max(@garment.width, max(labels.widest(@label), figures_width(@item)))
-}
+fn Hanging.lettering_width(self) -> Int { max(labels.widest(@label), figures_width(@item)) }
+
+fn Hanging.width(self) -> Int { max(@garment.width, @lettering_width()) }
 
 // The garment, then its label, then a row for the figures.
 fn Hanging.height(self) -> Int { @garment.height + @label.size + 1 }
@@ -30,7 +30,15 @@ fn figures_width(item: Item) -> Int {
   amounts.format(item.left).size + " = ".size + amounts.format(item.right).size
 }
 
-pub type Wash { hangings: List<Hanging> }
+// The rope runs for `half_rope` columns on each side of the middle one.
+pub type Wash { hangings: List<Hanging>, half_rope: Int }
+
+// The least room that the items' figures need between the walls. Labels and garments are made to
+// fit even the narrowest chart.
+pub fn min_width(items: [Item]) -> Int {
+  widest = items.map(item => figures_width(item)).max() else 0
+  2 * (fitting_width + widest / 2 + lines.min_distance) + 1
+}
 
 // The panes of that glass which the item's figures call for.
 spec fn panes_for(item: Item, scale: Scale, glass: Glass) -> Int {
@@ -47,7 +55,8 @@ pub spec fn panes_due(items: [Item], scale: Scale, glass: Glass) -> Int {
   items.sum(item => panes_for(item, scale, glass))
 }
 
-pub fn Wash.new(items: [Item], scale: Scale) -> Wash {
+// `width` is the room between the walls, which is odd.
+pub fn Wash.new(items: [Item], scale: Scale, width: Int) -> Wash {
   claim result.panes().size == items.size and every at, item in items {
     every glass: Glass {
       result.panes()[at].of_glass(glass) == panes_for(item, scale, glass)
@@ -58,25 +67,43 @@ pub fn Wash.new(items: [Item], scale: Scale) -> Wash {
     result.panes().sum(panes => panes.of_glass(glass)) == panes_due(items, scale, glass)
   }
 
+  rope = width - 2 * fitting_width
   hangings = items.map(item => {
     panes = scales.measure(item.split(), scale)
     label = labels.wrap(item.label, label_width, max_word_width)
-    Hanging { item, panes, garment: garments.sew(panes), label }
+
+    // Only a tie can take the whole rope, since anything else has to hang to one side.
+    room = if item.left == item.right { rope } else { rope - 2 * lines.min_distance }
+    Hanging { item, panes, garment: garments.sew(panes, room), label }
   })
 
-  Wash { hangings }
+  Wash { hangings, half_rope: rope / 2 }
 }
 
 // The panes in each garment.
 pub fn Wash.panes(self) -> List<Panes> { @hangings.map(hanging => hanging.panes) }
 
-// The columns between a wall and the nearest place that an item can be centered on.
-fn Wash.margin(self) -> Int {
-  fitting_width + (@hangings.map(hanging => hanging.width()).max() else 0) / 2
+// How far from the middle the items are spread. Large sheets don't count, or one of them would
+// crowd all the small things into the middle.
+fn Wash.reach(self) -> u16 {
+  widths = @hangings.map(hanging => {
+    if garments.is_large(hanging.panes.total()) {
+      hanging.lettering_width()
+    } else {
+      hanging.width()
+    }
+  })
+
+  u16(@half_rope - (widths.max() else 0) / 2)
 }
 
-// The least room that the wash needs between the walls.
-pub fn Wash.min_width(self) -> Int { 2 * (@margin() + lines.min_distance) + 1 }
+// Brings a large sheet in from `offset`, as far as it takes to stay on the rope.
+fn Wash.span_on_rope(self, offset: Int, width: Size) -> Span {
+  farthest = @half_rope - width / 2
+  if offset != 0 and farthest < lines.min_distance { panic("an item has room to hang to one side") }
+
+  Span { offset: offset.clamp(-farthest, farthest), width }
+}
 
 // Adds the lines below what's there. The pulley line comes first, and takes two extra rows.
 pub fn Wash.draw(self, edit picture: Picture, wall_width: Int) {
@@ -85,7 +112,7 @@ pub fn Wash.draw(self, edit picture: Picture, wall_width: Int) {
       == (old picture).panes(glass) + @panes().sum(panes => panes.of_glass(glass))
   }
 
-  arranged = @arrange(u16(picture.middle() - wall_width - @margin()))
+  arranged = @arrange()
   for index, line in arranged {
     invariant every glass: Glass {
       picture.panes(glass)
@@ -128,7 +155,7 @@ spec fn is_in_order(line: [Hanging]) -> Bool {
 }
 
 // Returns what hangs on each line.
-fn Wash.arrange(self, reach: u16) -> List<List<Hanging>> {
+fn Wash.arrange(self) -> List<List<Hanging>> {
   claim every glass: Glass {
     result.sum(line => panes_in(line, glass)) == panes_in(@hangings, glass)
   }
@@ -138,9 +165,9 @@ fn Wash.arrange(self, reach: u16) -> List<List<Hanging>> {
   claim every line in result { is_in_order(line) }
 
   hangings = @hangings.sorted_by(hanging => -hanging.item.gap())
-  offsets = lines.offsets(hangings.map(hanging => hanging.item), reach)
+  offsets = lines.offsets(hangings.map(hanging => hanging.item), @reach())
   wanted = List.filled_by(offsets.size, at => Wish {
-    span: Span { offset: offsets[at], width: hangings[at].width() },
+    span: @span_on_rope(offsets[at], hangings[at].width()),
     gap: hangings[at].item.gap(),
   })
 
