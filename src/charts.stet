@@ -7,14 +7,15 @@ import ./mirrors
 import ./pictures { Picture }
 import ./quarrels { Item, Quarrel }
 import ./scales { Scale }
+import ./views { View }
 import ./wash { Wash, panes_due }
 
 pub type Width = Int where 60 <= it <= 1000
 
 // The picture has an odd width, so that it has a middle column. It's only wider than `max_width` if
-// very long figures need that.
-pub fn draw(quarrel: Quarrel, max_width: Width) -> Picture {
-  claim has_all_panes(result, quarrel, scale_for(quarrel))
+// very long figures need that. The view has to have passed its `check`.
+pub fn draw(quarrel: Quarrel, max_width: Width, view: View = View {}) -> Picture {
+  claim has_all_panes(result, quarrel, scale_for(quarrel, view.pane))
 
   // The shutters are only shut if no item has anything shared, and only wide open if all are ties.
   claim before houses.draw(_, _, opening) {
@@ -24,12 +25,12 @@ pub fn draw(quarrel: Quarrel, max_width: Width) -> Picture {
 
   // Some choices have no symmetric answer, such as which way a tied sock points. So a quarrel is
   // always laid out with its names in sorted order, and then turned around if need be.
-  if quarrel.left <= quarrel.right { return lay_out(quarrel, max_width) }
+  if quarrel.left <= quarrel.right { return lay_out(quarrel, max_width, view) }
 
   swapped = quarrel.swapped()
-  chart = lay_out(swapped, max_width)
-  prove scale_for(swapped) == scale_for(quarrel)
-  proof swapping_exchanges_the_panes(quarrel.items, swapped.items, scale_for(quarrel))
+  chart = lay_out(swapped, max_width, view)
+  prove scale_for(swapped, view.pane) == scale_for(quarrel, view.pane)
+  proof swapping_exchanges_the_panes(quarrel.items, swapped.items, scale_for(quarrel, view.pane))
   mirrors.reflect(chart)
 }
 
@@ -48,9 +49,11 @@ proof fn swapping_exchanges_the_panes(items: [Item], swapped: [Item], scale: Sca
   }
 }
 
-pub proof fn swapping_mirrors_the_chart(quarrel: Quarrel, max_width: Width) {
-  claim if draw(quarrel, max_width) returns chart {
-    if draw(quarrel.swapped(), max_width) returns swapped { swapped == mirrors.reflect(chart) }
+pub proof fn swapping_mirrors_the_chart(quarrel: Quarrel, max_width: Width, view: View) {
+  claim if draw(quarrel, max_width, view) returns chart {
+    if draw(quarrel.swapped(), max_width, view) returns swapped {
+      swapped == mirrors.reflect(chart)
+    }
   }
 
   prove quarrel.swapped().swapped() == quarrel
@@ -59,12 +62,18 @@ pub proof fn swapping_mirrors_the_chart(quarrel: Quarrel, max_width: Width) {
 }
 
 // The one scale of the whole chart.
-fn scale_for(quarrel: Quarrel) -> Scale {
-  // Every figure fits, and some figure wouldn't on a finer round scale.
-  claim every item in quarrel.items { max(item.left, item.right) <= 100 * result }
-  claim any item in quarrel.items { scales.is_scale_for(result, max(item.left, item.right)) }
+fn scale_for(hanging: Quarrel, pane: Scale?) -> Scale {
+  claim if pane is some(asked) { result == asked }
 
-  higher_figures = quarrel.items.map(item => max(item.left, item.right))
+  // Otherwise every figure fits, and some figure wouldn't on a finer round scale.
+  claim if pane is none {
+    (every item in hanging.items { max(item.left, item.right) <= 100 * result })
+      and any item in hanging.items { scales.is_scale_for(result, max(item.left, item.right)) }
+  }
+
+  if pane is some(asked) { return asked }
+
+  higher_figures = hanging.items.map(item => item.higher())
   scales.choose(higher_figures.max() else panic("a quarrel has an item"))
 }
 
@@ -75,13 +84,13 @@ spec fn has_all_panes(picture: Picture, quarrel: Quarrel, scale: Scale) -> Bool 
   }
 }
 
-fn lay_out(quarrel: Quarrel, max_width: Width) -> Picture {
-  claim has_all_panes(result, quarrel, scale_for(quarrel))
+fn lay_out(quarrel: Quarrel, max_width: Width, view: View) -> Picture {
+  claim has_all_panes(result, quarrel, scale_for(quarrel, view.pane))
   claim houses.draw called
   claim before houses.draw(_, _, opening) { opening == agreement.opening(quarrel.totals()) }
-  claim courtyard.draw(quarrel: quarrel, scale: scale_for(quarrel)) called
+  claim courtyard.draw(quarrel: quarrel, scale: scale_for(quarrel, view.pane)) called
 
-  scale = scale_for(quarrel)
+  scale = scale_for(quarrel, view.pane)
   odd_width = max_width - (1 - max_width % 2)
   width = max(odd_width, wash.min_width(quarrel.items) + 2 * wall_width)
   laundry = Wash(quarrel.items, scale, width - 2 * wall_width)

@@ -4,17 +4,35 @@ import io
 import system
 import terminal
 import unix { Terminal }
+import ./amounts
 import ./charts { Width }
 import ./printing { Style }
 import ./quarrels
+import ./scales { Scale }
+import ./views { View }
 
 const sample_csv: [u8] = embed "sample.csv"
+
+type PaneWorth { scale: Scale }
+
+PaneWorth is Shown {
+  fn text(self) -> Text { amounts.format(@scale) }
+}
+
+PaneWorth is FromText {
+  misfit = "must be a plain number above 0, up to a trillion, with at most 6 decimals"
+
+  fn read(text: Str) -> PaneWorth? {
+    PaneWorth { scale: try Scale.of(try amounts.parse(quarrels.printable(text))) }
+  }
+}
 
 // Hangs two people's figures on one clothesline, and shows how much they already agree.
 data Options {
   file: cli.FileOrDash?,  // CSV: a line such as Chores,Ann,Bob and then lines such as Dishes,30,25
   sample: Bool,           // draw the built-in quarrel, as happens when there's no input
   width: Width?,          // columns to fill, in place of the terminal's
+  pane: PaneWorth?,       // what one pane is worth, if no hanging figure is over 2000 times that
   swap: Bool,             // have the neighbors change houses
   color: Bool,            // use color even in a pipe
   plain: Bool,            // use textures in place of color
@@ -22,7 +40,9 @@ data Options {
   where not (color and plain), "choose one of --color and --plain",
     not sample or file is none, "choose one of FILE and --sample"
 
-Options is cli.Cli { file as "FILE", width as "-w --width" }
+Options is cli.Cli {
+  file as "FILE", width as "-w --width", pane as "--pane AMOUNT"
+}
 
 fn chart_width(options: Options) -> Width {
   if options.width is some(width) { return width }
@@ -38,6 +58,8 @@ fn chart_style(options: Options) -> Style {
   if options.color { return :colored }
   if options.plain or terminal.palette(:output) is :plain | :no_color { :plain } else { :colored }
 }
+
+fn chart_view(options: Options) -> View { View { pane: options.pane?.scale } }
 
 fn report(exit_code: u8, message: Str) -> u8 {
   io.report(exit_code, "disagreement-line: {system.unquoted_line(message)}")
@@ -60,8 +82,11 @@ fn main() -> u8 {
   given = quarrels.parse(input) catch problem { return report(1, problem.message()) }
   quarrel = if options.swap { given.swapped() } else { given }
 
+  view = chart_view(options)
+  view.check(quarrel) catch refusal { return report(2, refusal.message()) }
+
   style = chart_style(options)
-  for row in charts.draw(quarrel, chart_width(options)).rows {
+  for row in charts.draw(quarrel, chart_width(options), view).rows {
     Console.print(printing.line(row, style))
   }
 

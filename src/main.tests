@@ -85,3 +85,43 @@ test "a mistake in the input exits with 1, and one in the command with 2" with s
     }
   })
 }
+
+const estate = """
+  Mum's estate,Jo,Sam
+  House,420000,380000
+  Car,9000,7000
+  Piano,2400,600
+  Ring,1500,3800
+  Paintings,900,2200
+  Tools,300,800
+  """
+
+fn refusal(message: Str) -> CommandResult {
+  CommandResult { exit_code: 2, stderr: "disagreement-line: {message}\n" }
+}
+
+fn too_large(label: Str, fitting: Str) -> CommandResult {
+  advice = "the smallest round amount that fits is --pane {fitting}"
+  refusal("'{label}' would be more than 2000 panes: {advice}")
+}
+
+test "--pane allows a figure of 2000 panes, and otherwise names the first of the highest"
+    with scenarios {
+  with_tool(() => {
+    expect run_command("--pane 210", input: estate).stdout.contains("One pane is worth 210.")
+    expect run_command("--pane 209.999999", input: estate) == too_large("House", "250")
+
+    tied = ",Ann,Bob\nCat,3000,0\nDog,1,4000\nFern,4000,4000"
+    expect run_command(each("--pane 1", "--pane 1 --swap"), input: tied) == too_large("Dog", "2")
+  })
+}
+
+test "--pane is written like a figure, and is above 0" with scenarios {
+  with_tool(() => {
+    expect run_command("chores.csv --pane ' 0.70 '").stdout.contains("One pane is worth 0.7.")
+    for amount in ["0", "-1", "''", "five", "1,000", "0.0000001", "1000000000001"] {
+      result = run_command("chores.csv --pane {amount}")
+      expect result.exit_code == 2 and result.stdout == "" and result.stderr.contains("above 0")
+    }
+  })
+}

@@ -8,6 +8,8 @@ pub data Item { label: Text, left: Amount, right: Amount }
 
 pub fn Item.split(self) -> Split { amounts.split(@left, @right) }
 
+pub fn Item.higher(self) -> Amount { max(@left, @right) }
+
 pub fn Item.gap(self) -> Int { (@right - @left).abs() }
 
 // `left` and `right` are the neighbors' names. If they were the same, the chart couldn't tell who
@@ -129,7 +131,7 @@ fn Row.figure(self, cell: Str) -> Amount {
 }
 
 // Returns the cell as one line of single-spaced words, with nothing that could steer a terminal.
-fn printable(cell: Str) -> Text { printf.replace_control_chars(unicode.words(cell).join(" ")) }
+pub fn printable(cell: Str) -> Text { printf.replace_control_chars(unicode.words(cell).join(" ")) }
 
 fn is_invisible(text: Str) -> Bool {
   unicode.words(text).all(word => unicode.display_width(word) == 0)

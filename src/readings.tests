@@ -5,10 +5,14 @@ const wall_width = 12
 
 pub data Glass { ruby: Int, violet: Int, blue: Int }
 
+pub fn Glass.total(self) -> Int { @ruby + @violet + @blue }
+
 // One garment, and what's written under it.
 pub data Hung {
   line: Int,
-  offset: Int,  // in half columns, to the right of the middle
+  offset: Int,        // in half columns, to the right of the middle
+  rope: Text,         // the stretch above it, with a - wherever there's no peg
+  shape: List<Text>,  // each row of panes
   glass: Glass,
   label: Text,
   figures: Text,
@@ -75,7 +79,9 @@ fn read_wash(rows: [List<Char>]) -> List<Hung> {
     for (start, end) in clusters(below) {
       expect air[rope][start..end].has('╥')
       cut_out = below.map(row => row[start..end].map(c => "{c}").join(""))
-      wash.push(read_hung(cut_out.map(row => Text(row.trim())), line, start + end - air[rope].size))
+      stretch = air[rope][start..end].map(c => "{c}").join("").replace("─", "-")
+      offset = start + end - air[rope].size
+      wash.push(read_hung(cut_out.map(row => Text(row.trim())), stretch, line, offset))
     }
   }
 
@@ -97,7 +103,7 @@ fn clusters(rows: [List<Char>]) -> List<(Int, Int)> {
 }
 
 // From the rope down come the panes, the label and the figures, with no empty row between them.
-fn read_hung(rows: [Text], line: Int, offset: Int) -> Hung {
+fn read_hung(rows: [Text], rope: Str, line: Int, offset: Int) -> Hung {
   label = rows.find_where(row => count_glass(row) == count_glass("")) else panic("there's a label")
   end = rows.find_where(row => row.is_empty()) else panic("an empty row comes last")
   expect rows[end..].all(row => row.is_empty())
@@ -105,6 +111,8 @@ fn read_hung(rows: [Text], line: Int, offset: Int) -> Hung {
   Hung {
     line,
     offset,
+    rope,
+    shape: rows[..label],
     glass: count_glass(rows[..label].join("")),
     label: rows[label..end - 1].join(" "),
     figures: rows[end - 1],

@@ -6,7 +6,7 @@ import ./readings { Glass, Reading }
 
 // The figures are in millionths.
 data Entry { label: Text, left: Int, right: Int }
-data Dispute { entries: List<Entry>, is_ann_first: Bool = true, width: Int = 80 }
+data Dispute { entries: List<Entry>, is_ann_first: Bool = true, width: Int = 80, pane: Int? = none }
 
 // A generated dispute has figures of like size, so that most of its garments have panes.
 type Figure = Int where 0 <= it <= 300
@@ -43,6 +43,12 @@ fn Dispute.csv(self) -> Text {
   heading + rows.join("\n")
 }
 
+fn Dispute.arguments(self) -> Text {
+  var arguments = "--width {@width}"
+  if @pane is some(pane) { arguments.add(" --pane {decimal(pane)}") }
+  arguments
+}
+
 fn Entry.figures(self) -> Text {
   sign = ["<", "=", ">"][(@left - @right).sign() + 1]
   "{decimal(@left)} {sign} {decimal(@right)}"
@@ -61,7 +67,7 @@ fn nearest(amount: Int, scale: Int) -> Int { amount / scale + Int(2 * (amount % 
 // Runs the command, and passes `check` what it printed.
 fn with_chart(dispute: Dispute, check: fn(Reading)) {
   scenarios.run(main.main, autostart: false, () => {
-    result = run_command("--width {dispute.width}", input: dispute.csv())
+    result = run_command(dispute.arguments(), input: dispute.csv())
     expect result.exit_code == 0 and result.stderr == ""
     check(readings.read(result.stdout))
   })
@@ -72,6 +78,8 @@ fn Dispute.lower_sum(self) -> Int { @entries.sum(entry => min(entry.left, entry.
 fn Dispute.higher_sum(self) -> Int { @entries.sum(entry => max(entry.left, entry.right)) }
 
 fn Dispute.scale(self) -> Int {
+  if @pane is some(pane) { return pane }
+
   var scale = 1
   for exponent in reverse 0..17 {
     for tenths in [50, 25, 20, 10] {
@@ -119,9 +127,24 @@ fn expect_true_wash(dispute: Dispute, chart: Reading) {
     expect found.size == 1
     expect found[0].glass == entry.glass(scale)
     expect found[0].figures == entry.figures()
+    if found[0].glass.total() > 101 { expect_large_sheet(found[0], entry, chart.width) }
 
     // A tie that's an even number of columns wide has to be half a column off.
     expect (found[0].offset / 2).sign() == (entry.right - entry.left).sign()
+  }
+}
+
+// The walls and fittings take 28 columns, and it takes 6 more to hang 3 from the middle.
+fn expect_large_sheet(sheet: readings.Hung, entry: Entry, chart_width: Int) {
+  room = chart_width - if entry.left == entry.right { 28 } else { 34 }
+  (columns, rows) = (sheet.shape[0].char_count(), sheet.shape.size)
+  expect min(2 * rows, room) <= columns <= min(4 * rows, room)
+  expect sheet.shape[..rows - 1].all(row => row.char_count() == columns)
+  expect sheet.rope.trim_chars("-") == "╥{"-".repeat(columns - 2)}╥"
+
+  // Along each row, ruby comes before violet, and violet before blue.
+  for row in sheet.shape {
+    expect row.char_list().map(c => Int(c != '\u{2571}') + Int(c == '\u{2572}')).is_sorted()
   }
 }
 
@@ -145,8 +168,7 @@ fn expect_true_courtyard(dispute: Dispute, chart: Reading) {
   }
 
   // The bar is as thin as it can be, with two columns to spare at each end.
-  expect chart.bar_rows
-    == (chart.bar.ruby + chart.bar.violet + chart.bar.blue).ceil_div(chart.width - 4)
+  expect chart.bar_rows == chart.bar.total().ceil_div(chart.width - 4)
 
   (first, second) = if dispute.is_ann_first { ("Ann", "Bob") } else { ("Bob", "Ann") }
   expect chart.captions
@@ -220,4 +242,34 @@ test "the printed chart is true to a crowded wash" with scenarios {
 test "an item that slid in is still farther out than a narrower gap opposite" with scenarios {
   entries = entries_of([(3, 0), (2, 0), (1, 2)], 1)
   expect_true_chart(Dispute { entries, is_ann_first: each(true, false), width: 93 })
+}
+
+type PaneCount = Int where 1 <= it <= 2000
+
+// Returns the pane on which the highest figure comes to about that many.
+fn Dispute.pane_for(self, count: PaneCount) -> Int {
+  max((@entries.map(entry => max(entry.left, entry.right)).max() else 0).ceil_div(count), 1)
+}
+
+test "the printed chart is true whatever a pane is worth" (seed: Seed, count: PaneCount)
+    with scenarios {
+  dispute = seed.dispute()
+  expect_true_chart(Dispute { ..dispute, pane: dispute.pane_for(count) })
+}
+
+test "the printed chart is true to large sheets among small things" with scenarios {
+  entries = entries_of([(4000, 1), (4000, 4000), (2200, 2200), (600, 900), (204, 0), (9, 30)])
+  expect_true_chart(Dispute {
+    entries,
+    pane: 2 * one,
+    is_ann_first: each(true, false),
+    width: each(60, 80, 200),
+  })
+}
+
+test "the printed chart is true to the longest figures, on the finest pane and the coarsest"
+    with scenarios {
+  trillion = 1_000_000_000_000 * one
+  entries = entries_of([(trillion - 2, trillion - 1)], 1)
+  expect_true_chart(Dispute { entries, pane: each(trillion / 2000, trillion), width: 60 })
 }

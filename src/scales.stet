@@ -6,6 +6,9 @@ const largest_figure_panes = 100
 
 pub const max_panes = largest_figure_panes + 1
 
+// On a scale that was asked for, a figure may come to this many.
+pub const max_figure_panes = 2000
+
 // What one pane is worth.
 pub type Scale = Int where 1 <= it <= max_amount
 
@@ -23,7 +26,7 @@ pub spec fn Panes.of_glass(self, glass: Glass) -> Int {
 }
 
 // True of 1, 2, 2.5 or 5 times a power of ten, as long as that's a whole number of millionths.
-spec fn is_round(amount: Int) -> Bool {
+pub spec fn is_round(amount: Int) -> Bool {
   amount is 1 | 2 | 5 | 25 or (amount >= 10 and amount % 10 == 0 and is_round(amount / 10))
 }
 
@@ -38,7 +41,19 @@ pub spec fn is_scale_for(scale: Int, largest: Int) -> Bool {
 pub fn choose(largest: Amount) -> Scale {
   claim is_scale_for(result, largest)
 
-  needed = largest.ceil_div(largest_figure_panes)
+  round_up(largest.ceil_div(largest_figure_panes))
+}
+
+// The least that a pane can be asked to be worth, if `largest` is to hang.
+pub fn finest(largest: Amount) -> Amount { largest.ceil_div(max_figure_panes) }
+
+// Returns the smallest round amount that's at least `needed`.
+pub fn round_up(needed: Amount) -> Scale {
+  claim is_round(result) and result >= needed
+  claim every finer in 1..result {
+    if is_round(finer) { finer < needed }
+  }
+
   var power = 1
   while power * 10 < needed {
     invariant is_power_of_ten(power) and (power == 1 or power < needed)
