@@ -71,6 +71,11 @@ pub fn verdict(totals: Split) -> Text {
   }
 }
 
+// Takes the totals of the hanging items.
+pub fn verdict_without_basket(totals: Split) -> Text {
+  "Leaving out the basket, they{verdict(totals).trim_prefix("They")}"
+}
+
 // Returns the violet's share of `whole`, rounded down.
 fn share(totals: Split, whole: u8) -> Int {
   require totals.total() > 0

@@ -15,7 +15,7 @@ pub type Width = Int where 60 <= it <= 1000
 // The picture has an odd width, so that it has a middle column. It's only wider than `max_width` if
 // very long figures need that. The view has to have passed its `check`.
 pub fn draw(quarrel: Quarrel, max_width: Width, view: View = View {}) -> Picture {
-  claim has_all_panes(result, quarrel, scale_for(quarrel, view.pane))
+  claim has_all_panes(result, view.hanging(quarrel), scale_for(view.hanging(quarrel), view.pane))
 
   // The shutters are only shut if no item has anything shared, and only wide open if all are ties.
   claim before houses.draw(_, _, opening) {
@@ -85,20 +85,25 @@ spec fn has_all_panes(picture: Picture, quarrel: Quarrel, scale: Scale) -> Bool 
 }
 
 fn lay_out(quarrel: Quarrel, max_width: Width, view: View) -> Picture {
-  claim has_all_panes(result, quarrel, scale_for(quarrel, view.pane))
+  claim has_all_panes(result, view.hanging(quarrel), scale_for(view.hanging(quarrel), view.pane))
   claim houses.draw called
   claim before houses.draw(_, _, opening) { opening == agreement.opening(quarrel.totals()) }
-  claim courtyard.draw(quarrel: quarrel, scale: scale_for(quarrel, view.pane)) called
+  claim courtyard.draw(
+    quarrel: quarrel,
+    view: view,
+    scale: scale_for(view.hanging(quarrel), view.pane),
+  ) called
 
-  scale = scale_for(quarrel, view.pane)
+  hanging = view.hanging(quarrel)
+  scale = scale_for(hanging, view.pane)
   odd_width = max_width - (1 - max_width % 2)
-  width = max(odd_width, wash.min_width(quarrel.items) + 2 * wall_width)
-  laundry = Wash(quarrel.items, scale, width - 2 * wall_width)
+  width = max(odd_width, wash.min_width(hanging.items) + 2 * wall_width)
+  laundry = Wash(hanging.items, scale, width - 2 * wall_width)
 
   var picture = Picture { width }
   roof_row = houses.draw_sky(edit picture, quarrel)
   laundry.draw(edit picture, wall_width)
   houses.draw(edit picture, roof_row, agreement.opening(quarrel.totals()))
-  courtyard.draw(edit picture, quarrel, laundry.panes(), scale)
+  courtyard.draw(edit picture, quarrel, view, laundry.panes(), scale)
   picture
 }

@@ -1,12 +1,14 @@
-// The ground: the bar that the sunlight lays there, and the totals under it.
+// The ground: the bar that the sunlight lays there, and the totals, basket and notes under it.
 import ./agreement
 import ./amounts { Amount, Glass, Split }
 import ./garments { Pane, Spot }
 import ./labels
 import ./paints
 import ./pictures { Picture, has_same_panes }
-import ./quarrels { Quarrel }
+import ./quarrels { Item, Quarrel }
 import ./scales { Panes, Scale }
+import ./views { View }
+import ./wash
 
 const ray_rows = 2
 
@@ -29,26 +31,34 @@ pub fn bar(wash: [Panes], max_width: Int) -> List<Pane> {
   garments.glaze(spots, sum)
 }
 
-pub fn draw(edit picture: Picture, quarrel: Quarrel, wash: [Panes], scale: Scale) {
-  // `wash` is what's in the picture already, and the bar is that much again.
+pub fn draw(edit picture: Picture, quarrel: Quarrel, view: View, hung: [Panes], scale: Scale) {
+  // `hung` is what's in the picture already, and the bar is that much again.
   proved require every glass: Glass {
-    picture.panes(glass) == wash.sum(panes => panes.of_glass(glass))
+    picture.panes(glass) == hung.sum(panes => panes.of_glass(glass))
   }
 
   claim every glass: Glass { picture.panes(glass) == 2 * (old picture).panes(glass) }
-  claim draw_totals(quarrel: quarrel, totals: quarrel.totals()) called
+  claim draw_totals(quarrel: quarrel, totals: view.hanging(quarrel).totals()) called
   claim Picture.add_paragraph(text: agreement.verdict(quarrel.totals())) called
-  claim Picture.add_paragraph(text: scale_note(quarrel, scale)) called
+  claim Picture.add_paragraph(text: scale_note(view.hanging(quarrel), scale)) called
 
-  draw_bar(edit picture, bar(wash, picture.width - 4))
+  draw_bar(edit picture, bar(hung, picture.width - 4))
   _ = picture.add_rows(1, :ground)
 
-  totals = quarrel.totals()
+  hanging = view.hanging(quarrel)
+  totals = hanging.totals()
   draw_totals(edit picture, quarrel, totals)
   _ = picture.add_rows(1, :ground)
 
-  picture.add_paragraph(agreement.verdict(totals), :chalk, :ground)
-  picture.add_paragraph(scale_note(quarrel, scale), :faint, :ground)
+  basket = view.in_basket(quarrel)
+  if not basket.is_empty() { draw_basket(edit picture, basket) }
+
+  picture.add_paragraph(agreement.verdict(quarrel.totals()), :chalk, :ground)
+  if not basket.is_empty() {
+    picture.add_paragraph(agreement.verdict_without_basket(totals), :chalk, :ground)
+  }
+
+  picture.add_paragraph(scale_note(hanging, scale), :faint, :ground)
   _ = picture.add_rows(1, :ground)
 }
 
@@ -112,6 +122,19 @@ fn draw_totals(edit picture: Picture, quarrel: Quarrel, totals: Split) {
     picture.set_swatch(start - 2, top + 1, total.glass)
     picture.set_swatch(start + labels.widest(caption) + 1, top + 1, total.glass)
   }
+}
+
+fn draw_basket(edit picture: Picture, items: [Item]) {
+  claim has_same_panes(picture, old picture)
+
+  picture.add_paragraph("In the basket", :faint, :ground)
+  for item in items {
+    picture.add_paragraph(item.label, :chalk, :ground)
+    row = picture.add_rows(1, :ground)
+    wash.draw_figures(edit picture, picture.middle(), row, item)
+  }
+
+  _ = picture.add_rows(1, :ground)
 }
 
 fn scale_note(quarrel: Quarrel, scale: Scale) -> Text {

@@ -30,18 +30,19 @@ PaneWorth is FromText {
 // Hangs two people's figures on one clothesline, and shows how much they already agree.
 data Options {
   file: cli.FileOrDash?,  // CSV: a line such as Chores,Ann,Bob and then lines such as Dishes,30,25
-  sample: Bool,           // draw the built-in quarrel, as happens when there's no input
-  width: Width?,          // columns to fill, in place of the terminal's
-  pane: PaneWorth?,       // what one pane is worth, if no hanging figure is over 2000 times that
-  swap: Bool,             // have the neighbors change houses
-  color: Bool,            // use color even in a pipe
-  plain: Bool,            // use textures in place of color
+  sample: Bool,  // draw the built-in quarrel, as happens when there's no input
+  width: Width?,  // columns to fill, in place of the terminal's
+  pane: PaneWorth?,  // what one pane is worth, if no hanging figure is over 2000 times that
+  basket: List<cli.AnyText>,  // take the items with this label off the line, and list them
+  swap: Bool,  // have the neighbors change houses
+  color: Bool,  // use color even in a pipe
+  plain: Bool,  // use textures in place of color
 }
   where not (color and plain), "choose one of --color and --plain",
     not sample or file is none, "choose one of FILE and --sample"
 
 Options is cli.Cli {
-  file as "FILE", width as "-w --width", pane as "--pane AMOUNT"
+  file as "FILE", width as "-w --width", pane as "--pane AMOUNT", basket as "--basket LABEL"
 }
 
 fn chart_width(options: Options) -> Width {
@@ -59,7 +60,10 @@ fn chart_style(options: Options) -> Style {
   if options.plain or terminal.palette(:output) is :plain | :no_color { :plain } else { :colored }
 }
 
-fn chart_view(options: Options) -> View { View { pane: options.pane?.scale } }
+fn chart_view(options: Options) -> View {
+  typed = options.basket.map(label => system.raw_name_bytes(label.text()).utf8_lossy())
+  View { pane: options.pane?.scale, basket: Set.of(typed.map(label => quarrels.printable(label))) }
+}
 
 fn report(exit_code: u8, message: Str) -> u8 {
   io.report(exit_code, "disagreement-line: {system.unquoted_line(message)}")

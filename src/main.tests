@@ -125,3 +125,60 @@ test "--pane is written like a figure, and is above 0" with scenarios {
     }
   })
 }
+
+const estate_basket_chart: Str = embed "../test/estate_basket.out"
+const bills_chart: Str = embed "../test/bills.out"
+const moving_out_chart: Str = embed "../test/moving_out.out"
+
+test "--basket lists an item, and the scale goes by the rest" with scenarios {
+  with_tool(() => {
+    expect run_command("--basket House", input: estate)
+      == CommandResult { stdout: estate_basket_chart }
+  })
+}
+
+test "an item in the basket doesn't limit --pane" with scenarios {
+  with_tool(() => {
+    bills = "Bills,Ann,Bob\nRent,9000,9000\nFood,270,240\nBins,15,36\n"
+    expect run_command("--basket Rent --pane 3", input: bills)
+      == CommandResult { stdout: bills_chart }
+    expect run_command("--basket Rent --pane 0.1", input: bills) == too_large("Food", "0.2")
+  })
+}
+
+test "--basket takes every item with the label, however it's spaced and however often it's named"
+    with scenarios {
+  with_tool(() => {
+    input = "Moving out,Ann,Bob\nVan,900,300\nKeys,20,20\nDeposit,100,700\nVan,50,50\n"
+    arguments = "--basket Deposit --basket ' Van ' --basket Deposit --swap"
+    expect run_command(arguments, input: input) == CommandResult { stdout: moving_out_chart }
+  })
+}
+
+test "--basket takes a label as it's written in the input" with scenarios {
+  label = each("-ish", "--swap", "Old \t\u{a0}van", "Bell\u{7}", "洗濯", "\u{10fe80}")
+  with_tool(() => {
+    result = run_command("--basket '{label}'", input: "{chores}{label},7,8")
+    expect result.stdout.cut_text("In the basket").1?.contains("7 < 8") == true
+  })
+}
+
+test "--basket refuses a label that matches nothing, and to leave nothing hanging" with scenarios {
+  with_tool(() => {
+    label = each("house", "Hous", "")
+    expect run_command("--basket '{label}'", input: estate)
+      == refusal("there's no item labeled '{label}' to put in the basket")
+    expect run_command("--basket Dishes", input: "Chores,Ann,Bob\nDishes,30,25\nDishes,4,10\n")
+      == refusal("the basket would take every item: leave at least one hanging")
+  })
+}
+
+test "a mistake in the input comes before an unsuitable label, and that before the pane"
+    with scenarios {
+  with_tool(() => {
+    arguments = "--pane 0.001 --basket Cat --basket Dishes"
+    expect run_command("{arguments} --basket Dog", input: "{chores}Fern,1,x").exit_code == 1
+    expect run_command("chores.csv {arguments} --basket Dog --basket Ant").stderr.contains("'Dog'")
+    expect run_command("chores.csv {arguments}").stderr.contains("every item")
+  })
+}

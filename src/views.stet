@@ -3,13 +3,28 @@ import ./amounts
 import ./quarrels { Item, Quarrel }
 import ./scales { Scale }
 
-// With no `pane`, the chart chooses what one is worth.
-pub data View { pane: Scale? = none }
+// With no `pane`, the chart chooses what one is worth. `basket` has the labels to take off the
+// line.
+pub data View { pane: Scale? = none, basket: Set<Text> = Set() }
 
-pub type Refusal = pane_too_small(highest: Item, fitting: Scale)
+// The part of the quarrel that's on the line. Panics if that's nothing, which `check` refuses.
+pub fn View.hanging(self, quarrel: Quarrel) -> Quarrel {
+  Quarrel { ..quarrel, items: quarrel.items.filter(item => not @basket.has(item.label)) }
+}
+
+pub fn View.in_basket(self, quarrel: Quarrel) -> List<Item> {
+  quarrel.items.filter(item => @basket.has(item.label))
+}
+
+pub type Refusal =
+  | no_such_label(Text)
+  | nothing_hanging
+  | pane_too_small(highest: Item, fitting: Scale)
 
 pub fn Refusal.message(self) -> Text {
   match self {
+    :no_such_label(label) => "there's no item labeled '{label}' to put in the basket"
+    :nothing_hanging => "the basket would take every item: leave at least one hanging"
     :pane_too_small(highest, fitting) => {
       advice = "the smallest round amount that fits is --pane {amounts.format(fitting)}"
       "'{highest.label}' would be more than {scales.max_figure_panes} panes: {advice}"
@@ -19,7 +34,14 @@ pub fn Refusal.message(self) -> Text {
 
 // Fails if the view doesn't suit the quarrel.
 pub fn View.check(self, quarrel: Quarrel) {
-  if @pane is some(pane) { check_pane(pane, quarrel) }
+  taken = @in_basket(quarrel)
+  matched = Set.of(taken.map(item => item.label))
+  for label in @basket {
+    if not matched.has(label) { fail Refusal.no_such_label(label) }
+  }
+
+  if taken.size == quarrel.items.size { fail Refusal.nothing_hanging }
+  if @pane is some(pane) { check_pane(pane, @hanging(quarrel)) }
 }
 
 fn check_pane(pane: Scale, hanging: Quarrel) {

@@ -279,7 +279,7 @@ fn glow(garment: Garment, pane: Pane) -> Shade {
   paints.glass_shade(20 - across - down, pane.spot.column, pane.spot.row)
 }
 
-fn draw_figures(edit picture: Picture, center: Int, row: Int, item: Item) {
+pub fn draw_figures(edit picture: Picture, center: Int, row: Int, item: Item) {
   claim has_same_panes(picture, old picture)
 
   left = amounts.format(item.left)
