@@ -41,6 +41,21 @@ fn quarrel_of(entries: [Entry]) -> Quarrel {
   Quarrel { title: "Chores", left: "Ann", right: "Bobby", items }
 }
 
+type PaneCount = Int where 1 <= it <= 2000
+
+// How many panes the highest hanging figure should come to, and a label to put in the basket.
+type Request { panes: PaneCount?, basket: Label? }
+
+// The first item always hangs.
+fn Request.view(self, quarrel: Quarrel) -> View {
+  var view = View {}
+  if @basket is some(label) and label.text != quarrel.items[0].label { view.basket.add(label.text) }
+
+  highest = view.hanging(quarrel).items.map(item => item.higher()).max() else 0
+  if @panes is some(count) { view.pane = max(highest.ceil_div(count), 1) }
+  view
+}
+
 fn count_panes(rows: [List<Cell>], glass: Glass) -> Int {
   rows.sum(row => row.count(cell => cell.mark == :pane(glass)))
 }
@@ -89,10 +104,16 @@ table pieces(label: Label) -> List<Text> {
   :joined    => [label.text]
 }
 
-test "every label is there in full, and every row lines up" (entries: Entries, width: Columns) {
-  picture = draw(quarrel_of(entries), width)
+test "every label is there in full, and every row lines up" (
+  entries: Entries,
+  width: Columns,
+  request: Request,
+) {
+  view = request.view(quarrel_of(entries))
+  picture = draw(quarrel_of(entries), width, view)
   for label in Label.all {
-    for piece in pieces(label) {
+    rows: List<Text> = if view.basket.has(label.text) { [label.text] } else { pieces(label) }
+    for piece in rows {
       expect count_words(picture, piece) == entries.count(entry => entry.label == label)
     }
   }
@@ -142,6 +163,14 @@ test "a long title is there in full, and so is each name, at the roof and under 
   expect (text.count("Q"), text.count("X"), text.count("語")) == (size, 2 * size, 2 * size)
 }
 
+test "a long label in the basket is wrapped, and is there in full" {
+  label = each("Q".repeat(200), "QQQQ ".repeat(49) + "QQQQ")
+  picture =
+    draw(quarrels.parse(",Ann,Bob\nCat,1,2\n{label},3,4"), 60, View { basket: Set.of([label]) })
+  text = picture.rows.map(row => printing.line(row, :plain)).join("\n")
+  expect picture.width == 59 and text.count("Q") == 200
+}
+
 // Returns a row as it's printed without color, with a # in each column of a label.
 fn outline(row: [Cell]) -> List<Char> {
   masked = row.map(cell => {
@@ -168,10 +197,12 @@ fn is_exchanged(a: Paint, b: Paint) -> Bool {
 test "swapping the neighbors mirrors every cell and exchanges the colors" (
   entries: Entries,
   width: Columns,
+  request: Request,
 ) {
   quarrel = quarrel_of(entries)
-  picture = draw(quarrel, width)
-  swapped = draw(quarrel.swapped(), width)
+  view = request.view(quarrel)
+  picture = draw(quarrel, width, view)
+  swapped = draw(quarrel.swapped(), width, view)
   expect swapped.rows.size == picture.rows.size
   for at, row in picture.rows {
     other = swapped.rows[at].reversed()

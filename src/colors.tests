@@ -103,3 +103,17 @@ test "each neighbor's name and figures are lettered in their color" with scenari
     expect lettering == ["{first}7045•only {first}•", "25•shared•", "{second}250•only {second}•"]
   })
 }
+
+test "the figures in the basket are colored as they are on the line" with scenarios {
+  swap = each("", "--swap")
+  scenarios.run(main.main, autostart: false, () => {
+    printed = run_command("--color --basket Dog {swap}", input: ",Ann,Bob\nCat,7,2\nDog,7,2").stdout
+    figures = printed.lines().filter_map(row => {
+      cells = shown_cells(row)
+      sign = try cells.find_where(cell => cell.character is '<' | '>')
+      some([sign - 2, sign, sign + 2].map(at => (cells[at].character, cells[at].ink)))
+    })
+
+    expect figures.size == 2 and figures[0] == figures[1]
+  })
+}

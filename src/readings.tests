@@ -26,7 +26,9 @@ pub data Reading {
   totals: List<Text>,
   captions: Text,
   uncovered: List<Int>,  // for each row of each window, the half columns that no shutter covers
+  basket: List<Text>,    // the rows above the verdict, after the empty one under the captions
   verdict: Text,
+  hanging_verdict: Text,
   scale_note: Text,
 }
 
@@ -37,6 +39,7 @@ pub fn read(printed: Str) -> Reading {
   ground = rows.find_last_where(row => row.starts_with("│")) else panic("there are walls")
   key = rows.find_last_where(row => row.contains("shared")) else panic("there's a key")
   verdict = rows.find_last_where(row => row.contains("They ")) else panic("there's a verdict")
+  note = rows.find_last_where(row => row.contains("One pane")) else panic("there's a scale note")
 
   Reading {
     width: grid[roof].size,
@@ -48,10 +51,14 @@ pub fn read(printed: Str) -> Reading {
     uncovered: grid[roof + 2..roof + 6].flat_map(row => {
       [row[..wall_width], row.last_items(wall_width)].map(house => uncovered_halves(house))
     }),
+    basket: rows[key + 2..verdict].map(row => Text(row.trim())),
     verdict: rows[verdict].trim(),
-    scale_note: rows[verdict + 1..].flat_map(row => row.words().list()).join(" "),
+    hanging_verdict: unwrapped(rows[verdict + 1..note]),
+    scale_note: unwrapped(rows[note..]),
   }
 }
+
+fn unwrapped(rows: [Str]) -> Text { rows.flat_map(row => row.words().list()).join(" ") }
 
 fn uncovered_halves(house: [Char]) -> Int {
   house[1..wall_width - 1].sum(c => match c {

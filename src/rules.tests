@@ -5,7 +5,7 @@ import ./main
 import ./readings { Glass, Reading }
 
 // The figures are in millionths.
-data Entry { label: Text, left: Int, right: Int }
+data Entry { label: Text, left: Int, right: Int, is_in_basket: Bool = false }
 data Dispute { entries: List<Entry>, is_ann_first: Bool = true, width: Int = 80, pane: Int? = none }
 
 // A generated dispute has figures of like size, so that most of its garments have panes.
@@ -46,7 +46,15 @@ fn Dispute.csv(self) -> Text {
 fn Dispute.arguments(self) -> Text {
   var arguments = "--width {@width}"
   if @pane is some(pane) { arguments.add(" --pane {decimal(pane)}") }
+  for entry in @entries {
+    if entry.is_in_basket { arguments.add(" --basket '{entry.label}'") }
+  }
+
   arguments
+}
+
+fn Dispute.hanging(self) -> Dispute {
+  Dispute { ..self, entries: @entries.filter(entry => not entry.is_in_basket) }
 }
 
 fn Entry.figures(self) -> Text {
@@ -187,15 +195,32 @@ fn expect_asked_width(dispute: Dispute, chart: Reading) {
   expect chart.width == max(odd_width, 35 + widest - widest % 2)
 }
 
+fn expect_true_basket(dispute: Dispute, chart: Reading) {
+  var rows = List<Text>()
+  for entry in dispute.entries {
+    if entry.is_in_basket { rows += [entry.label, entry.figures()] }
+  }
+
+  if rows.is_empty() {
+    expect chart.basket.is_empty() and chart.hanging_verdict == ""
+  } else {
+    expect chart.basket.join("\n") == "In the basket\n{rows.join("\n")}\n"
+    expect chart.hanging_verdict
+      == dispute.hanging().verdict().replace("They", "Leaving out the basket, they")
+  }
+}
+
 fn expect_true_chart(dispute: Dispute) {
+  hanging = dispute.hanging()
   with_chart(dispute, chart => {
-    expect_asked_width(dispute, chart)
-    expect_true_wash(dispute, chart)
-    expect_wider_gaps_farther_out(dispute, chart)
-    expect_true_courtyard(dispute, chart)
+    expect_asked_width(hanging, chart)
+    expect_true_wash(hanging, chart)
+    expect_wider_gaps_farther_out(hanging, chart)
+    expect_true_courtyard(hanging, chart)
+    expect_true_basket(dispute, chart)
     expect chart.uncovered == List.filled(8, dispute.uncovered_halves())
     expect chart.verdict == dispute.verdict()
-    expect chart.scale_note == dispute.scale_note()
+    expect chart.scale_note == hanging.scale_note()
   })
 }
 
@@ -272,4 +297,27 @@ test "the printed chart is true to the longest figures, on the finest pane and t
   trillion = 1_000_000_000_000 * one
   entries = entries_of([(trillion - 2, trillion - 1)], 1)
   expect_true_chart(Dispute { entries, pane: each(trillion / 2000, trillion), width: 60 })
+}
+
+test "the printed chart is true whatever is in the basket" (
+  seed: Seed,
+  picks: List<u8>,
+  count: PaneCount?,
+) with scenarios {
+  var dispute = seed.dispute()
+  for pick in picks.first_items(seed.figures.size - 1) {
+    dispute.entries[Int(pick) % seed.figures.size].is_in_basket = true
+  }
+
+  if count is some(panes) { dispute.pane = dispute.hanging().pane_for(panes) }
+  expect_true_chart(dispute)
+}
+
+test "each verdict has its form for the basket, and long figures there don't widen the chart"
+    with scenarios {
+  huge = 999_999_999_000_999_999
+  hanging = each((0, 0), (0, 5), (1, 500), (3, 5), (5, 5))
+  var entries = entries_of([(huge, huge - 1), hanging], 1)
+  entries[0].is_in_basket = true
+  expect_true_chart(Dispute { entries, width: 60, is_ann_first: each(true, false) })
 }
