@@ -8,6 +8,7 @@ import ./pictures { Picture, has_same_panes }
 import ./quarrels { Item, Quarrel }
 import ./scales { Panes, Scale }
 import ./views { View }
+import ./warnings
 import ./wash
 
 const ray_rows = 2
@@ -59,6 +60,10 @@ pub fn draw(edit picture: Picture, quarrel: Quarrel, view: View, hung: [Panes], 
   }
 
   picture.add_paragraph(scale_note(hanging, scale), :faint, :ground)
+  if warnings.warning(hanging.items, scale) is some(warning) {
+    picture.add_paragraph(warning, :chalk, :ground)
+  }
+
   _ = picture.add_rows(1, :ground)
 }
 

@@ -182,3 +182,15 @@ test "a mistake in the input comes before an unsuitable label, and that before t
     expect run_command("chores.csv {arguments}").stderr.contains("every item")
   })
 }
+
+const estate_chart: Str = embed "../test/estate.out"
+const flat_chart: Str = embed "../test/flat.out"
+
+test "a color that's too small for a pane gets a warning, with advice if there is any"
+    with scenarios {
+  with_tool(() => {
+    expect run_command("", input: estate) == CommandResult { stdout: estate_chart }
+    expect run_command("", input: "The flat,Ann,Bob\nPrice,300000,299990\n")
+      == CommandResult { stdout: flat_chart }
+  })
+}

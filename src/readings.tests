@@ -30,6 +30,7 @@ pub data Reading {
   verdict: Text,
   hanging_verdict: Text,
   scale_note: Text,
+  warning: Text,
 }
 
 pub fn read(printed: Str) -> Reading {
@@ -40,6 +41,7 @@ pub fn read(printed: Str) -> Reading {
   key = rows.find_last_where(row => row.contains("shared")) else panic("there's a key")
   verdict = rows.find_last_where(row => row.contains("They ")) else panic("there's a verdict")
   note = rows.find_last_where(row => row.contains("One pane")) else panic("there's a scale note")
+  warning = rows.find_last_where(row => row.contains("too small")) else rows.size
 
   Reading {
     width: grid[roof].size,
@@ -54,7 +56,8 @@ pub fn read(printed: Str) -> Reading {
     basket: rows[key + 2..verdict].map(row => Text(row.trim())),
     verdict: rows[verdict].trim(),
     hanging_verdict: unwrapped(rows[verdict + 1..note]),
-    scale_note: unwrapped(rows[note..]),
+    scale_note: unwrapped(rows[note..warning]),
+    warning: unwrapped(rows[warning..]),
   }
 }
 

@@ -127,6 +127,32 @@ fn Dispute.scale_note(self) -> Text {
   if is_rounded { "{note} Each color of a garment is rounded to whole panes." } else { note }
 }
 
+fn Entry.loses_color(self, scale: Int) -> Bool {
+  (exact, shown) = (@glass(1), @glass(scale))
+  (exact.ruby > 0 and shown.ruby == 0)
+    or (exact.violet > 0 and shown.violet == 0)
+    or (exact.blue > 0 and shown.blue == 0)
+}
+
+fn Dispute.warning(self) -> Text {
+  scale = @scale()
+  count = @entries.count(entry => entry.loses_color(scale))
+  if count == 0 { return "" }
+
+  var advice = ""
+  for exponent in 0..18 {
+    for halves in [2, 4, 5, 10] {
+      pane = halves * 10.pow(exponent) / 2
+      fits = @entries.all(entry => max(entry.left, entry.right) <= i128(pane) * 2000)
+      if fits and not @entries.any(entry => entry.loses_color(pane)) {
+        advice = " Try --pane {decimal(pane)}."
+      }
+    }
+  }
+
+  "{count} {if count == 1 { "item has" } else { "items have" }} a color too small for a pane.{advice}"
+}
+
 fn expect_true_wash(dispute: Dispute, chart: Reading) {
   scale = dispute.scale()
   expect chart.wash.size == dispute.entries.size
@@ -221,6 +247,7 @@ fn expect_true_chart(dispute: Dispute) {
     expect chart.uncovered == List.filled(8, dispute.uncovered_halves())
     expect chart.verdict == dispute.verdict()
     expect chart.scale_note == hanging.scale_note()
+    expect chart.warning == hanging.warning()
   })
 }
 
@@ -320,4 +347,18 @@ test "each verdict has its form for the basket, and long figures there don't wid
   var entries = entries_of([(huge, huge - 1), hanging], 1)
   entries[0].is_in_basket = true
   expect_true_chart(Dispute { entries, width: 60, is_ann_first: each(true, false) })
+}
+
+test "adding the warning's advice to the command gives a chart that needs none" (seed: Seed)
+    with scenarios {
+  var dispute = seed.dispute()
+  dispute.entries[0].is_in_basket = dispute.entries.size % 2 == 0
+  dispute.pane = 3 * dispute.hanging().pane_for(1)
+  scenarios.run(main.main, autostart: false, () => {
+    warned = readings.read(run_command(dispute.arguments(), input: dispute.csv()).stdout)
+    if warned.warning.cut_text("Try ").1 is some(advice) {
+      result = run_command("{dispute.arguments()} {advice.trim_suffix(".")}", input: dispute.csv())
+      expect result.exit_code == 0 and readings.read(result.stdout).warning == ""
+    }
+  })
 }

@@ -72,6 +72,13 @@ pub fn round_up(needed: Amount) -> Scale {
   power * 10
 }
 
+// Returns the largest round amount that's at most `limit`.
+pub fn round_down(limit: Scale) -> Scale {
+  var scale: Scale = 1
+  while scale < limit and round_up(scale + 1) <= limit { scale = round_up(scale + 1) }
+  scale
+}
+
 spec fn is_power_of_ten(n: Int) -> Bool {
   n == 1 or (n >= 10 and n % 10 == 0 and is_power_of_ten(n / 10))
 }
@@ -117,6 +124,10 @@ expect choose(240 * one) == 2_500_000
 expect choose(10 * one) == one / 10
 expect choose(201) == 5  // Two and a half millionths isn't an amount.
 expect choose(0) == 1
+
+expect [1, 4, 24, 25, 999, max_amount].map(limit => round_down(limit))
+  == [1, 2, 20, 25, 500, max_amount]
+
 expect measure(amounts.split(25, 14), 10) == Panes { ruby: 1, violet: 1 }
 expect measure(amounts.split(4, 19), 10) == Panes { blue: 2 }
 
