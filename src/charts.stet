@@ -29,17 +29,35 @@ pub fn draw(quarrel: Quarrel, max_width: Width, view: View = View {}) -> Picture
 
   swapped = quarrel.swapped()
   chart = lay_out(swapped, max_width, view)
-  prove scale_for(swapped, view.pane) == scale_for(quarrel, view.pane)
-  proof swapping_exchanges_the_panes(quarrel.items, swapped.items, scale_for(quarrel, view.pane))
+  spec hanging = view.hanging(quarrel)
+  spec turned = view.hanging(swapped)
+  proof swapping_hangs_the_same_items(quarrel.items, swapped.items, view)
+  prove are_swapped(hanging.items, turned.items)
+  prove scale_for(turned, view.pane) == scale_for(hanging, view.pane)
+  proof swapping_exchanges_the_panes(hanging.items, turned.items, scale_for(hanging, view.pane))
   mirrors.reflect(chart)
 }
 
-proof fn swapping_exchanges_the_panes(items: [Item], swapped: [Item], scale: Scale) {
-  require swapped.size == items.size
-  require every at, item in swapped {
-    item.left == items[at].right and item.right == items[at].left
+spec fn are_swapped(items: [Item], swapped: [Item]) -> Bool {
+  swapped.size == items.size and every at, item in swapped {
+    item.label == items[at].label and item.left == items[at].right and item.right == items[at].left
   }
+}
 
+proof fn swapping_hangs_the_same_items(items: [Item], swapped: [Item], view: View) {
+  require are_swapped(items, swapped)
+  claim are_swapped(
+    items.filter(item => not view.basket.has(item.label)),
+    swapped.filter(item => not view.basket.has(item.label)),
+  )
+
+  if items.size > 0 {
+    swapping_hangs_the_same_items(items[..items.size - 1], swapped[..items.size - 1], view)
+  }
+}
+
+proof fn swapping_exchanges_the_panes(items: [Item], swapped: [Item], scale: Scale) {
+  require are_swapped(items, swapped)
   claim panes_due(swapped, scale, :ruby) == panes_due(items, scale, :blue)
   claim panes_due(swapped, scale, :violet) == panes_due(items, scale, :violet)
   claim panes_due(swapped, scale, :blue) == panes_due(items, scale, :ruby)

@@ -35,7 +35,7 @@ pub fn bar(wash: [Panes], max_width: Int) -> List<Pane> {
 pub fn draw(edit picture: Picture, quarrel: Quarrel, view: View, hung: [Panes], scale: Scale) {
   // `hung` is what's in the picture already, and the bar is that much again.
   proved require every glass: Glass {
-    picture.panes(glass) == hung.sum(panes => panes.of_glass(glass))
+    picture.panes(glass) == hung.sum(garment => garment.of_glass(glass))
   }
 
   claim every glass: Glass { picture.panes(glass) == 2 * (old picture).panes(glass) }
@@ -43,7 +43,15 @@ pub fn draw(edit picture: Picture, quarrel: Quarrel, view: View, hung: [Panes], 
   claim Picture.add_paragraph(text: agreement.verdict(quarrel.totals())) called
   claim Picture.add_paragraph(text: scale_note(view.hanging(quarrel), scale)) called
 
-  draw_bar(edit picture, bar(hung, picture.width - 4))
+  panes = bar(hung, picture.width - 4)
+  prove every glass: Glass {
+    panes.count(pane => pane.glass == glass) == hung.sum(garment => garment.of_glass(glass))
+  } by {
+    cases glass
+  }
+
+  draw_bar(edit picture, panes)
+  prove every glass: Glass { picture.panes(glass) == 2 * (old picture).panes(glass) }
   _ = picture.add_rows(1, :ground)
 
   hanging = view.hanging(quarrel)
@@ -52,18 +60,9 @@ pub fn draw(edit picture: Picture, quarrel: Quarrel, view: View, hung: [Panes], 
   _ = picture.add_rows(1, :ground)
 
   basket = view.in_basket(quarrel)
-  if not basket.is_empty() { draw_basket(edit picture, basket) }
-
-  picture.add_paragraph(agreement.verdict(quarrel.totals()), :chalk, :ground)
-  if not basket.is_empty() {
-    picture.add_paragraph(agreement.verdict_without_basket(totals), :chalk, :ground)
-  }
-
-  picture.add_paragraph(scale_note(hanging, scale), :faint, :ground)
-  if warnings.warning(hanging.items, scale) is some(warning) {
-    picture.add_paragraph(warning, :chalk, :ground)
-  }
-
+  draw_basket(edit picture, basket)
+  draw_verdicts(edit picture, quarrel.totals(), if basket.is_empty() { none } else { totals })
+  draw_notes(edit picture, hanging, scale)
   _ = picture.add_rows(1, :ground)
 }
 
@@ -132,6 +131,8 @@ fn draw_totals(edit picture: Picture, quarrel: Quarrel, totals: Split) {
 fn draw_basket(edit picture: Picture, items: [Item]) {
   claim has_same_panes(picture, old picture)
 
+  if items.is_empty() { return }
+
   picture.add_paragraph("In the basket", :faint, :ground)
   for item in items {
     picture.add_paragraph(item.label, :chalk, :ground)
@@ -140,6 +141,24 @@ fn draw_basket(edit picture: Picture, items: [Item]) {
   }
 
   _ = picture.add_rows(1, :ground)
+}
+
+fn draw_verdicts(edit picture: Picture, whole: Split, without_basket: Split?) {
+  claim has_same_panes(picture, old picture)
+
+  picture.add_paragraph(agreement.verdict(whole), :chalk, :ground)
+  if without_basket is some(totals) {
+    picture.add_paragraph(agreement.verdict_without_basket(totals), :chalk, :ground)
+  }
+}
+
+fn draw_notes(edit picture: Picture, hanging: Quarrel, scale: Scale) {
+  claim has_same_panes(picture, old picture)
+
+  picture.add_paragraph(scale_note(hanging, scale), :faint, :ground)
+  if warnings.warning(hanging.items, scale) is some(warning) {
+    picture.add_paragraph(warning, :chalk, :ground)
+  }
 }
 
 fn scale_note(quarrel: Quarrel, scale: Scale) -> Text {
