@@ -42,6 +42,10 @@ pub fn draw(edit picture: Picture, quarrel: Quarrel, view: View, hung: [Panes], 
   claim draw_totals(quarrel: quarrel, totals: view.hanging(quarrel).totals()) called
   claim Picture.add_paragraph(text: agreement.verdict(quarrel.totals())) called
   claim Picture.add_paragraph(text: scale_note(view.hanging(quarrel), scale)) called
+  claim draw_basket(items: view.in_basket(quarrel)) called
+  claim if warnings.warning(view.hanging(quarrel).items, scale) is some(warning) {
+    Picture.add_paragraph(text: warning) called
+  }
 
   panes = bar(hung, picture.width - 4)
   prove every glass: Glass {

@@ -74,8 +74,16 @@ pub fn round_up(needed: Amount) -> Scale {
 
 // Returns the largest round amount that's at most `limit`.
 pub fn round_down(limit: Scale) -> Scale {
+  claim is_round(result) and result <= limit
+  claim every coarser in result + 1..=limit { not is_round(coarser) }
+
   var scale: Scale = 1
-  while scale < limit and round_up(scale + 1) <= limit { scale = round_up(scale + 1) }
+  while scale < limit and round_up(scale + 1) <= limit {
+    invariant is_round(scale) and scale <= limit
+
+    scale = round_up(scale + 1)
+  }
+
   scale
 }
 

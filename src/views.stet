@@ -16,6 +16,16 @@ pub fn View.in_basket(self, quarrel: Quarrel) -> List<Item> {
   quarrel.items.filter(item => @basket.has(item.label))
 }
 
+// Each item either hangs or is listed, as often as the quarrel has it, and its label says which.
+pub proof fn the_basket_hides_nothing(view: View, quarrel: Quarrel, item: Item) {
+  claim if view.hanging(quarrel) returns hanging {
+    spec given = quarrel.items.count(other => other == item)
+    spec hung = hanging.items.count(other => other == item)
+    spec listed = view.in_basket(quarrel).count(other => other == item)
+    hung + listed == given and if view.basket.has(item.label) { hung == 0 } else { listed == 0 }
+  }
+}
+
 pub type Refusal =
   | no_such_label(Text)
   | nothing_hanging
@@ -34,6 +44,15 @@ pub fn Refusal.message(self) -> Text {
 
 // Fails if the view doesn't suit the quarrel.
 pub fn View.check(self, quarrel: Quarrel) {
+  claim succeeds
+    == ((every label in @basket {
+      any item in quarrel.items { item.label == label }
+    })
+      and (any item in quarrel.items { not @basket.has(item.label) })
+      and every item in quarrel.items {
+        if @pane is some(pane) and not @basket.has(item.label) { fits(item, pane) }
+      })
+
   taken = @in_basket(quarrel)
   matched = Set.of(taken.map(item => item.label))
   for label in @basket {
@@ -44,7 +63,12 @@ pub fn View.check(self, quarrel: Quarrel) {
   if @pane is some(pane) { check_pane(pane, @hanging(quarrel)) }
 }
 
+// True if --pane may be that, with the item hanging.
+pub spec fn fits(item: Item, pane: Int) -> Bool { max(item.left, item.right) <= 2000 * pane }
+
 fn check_pane(pane: Scale, hanging: Quarrel) {
+  claim succeeds == every item in hanging.items { fits(item, pane) }
+
   highest = hanging.items.max_by(item => item.higher()) else panic("a quarrel has an item")
   finest = scales.finest(highest.higher())
   if pane < finest {

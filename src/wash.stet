@@ -41,7 +41,7 @@ pub fn min_width(items: [Item]) -> Int {
 }
 
 // The panes of that glass which the item's figures call for.
-spec fn panes_for(item: Item, scale: Scale, glass: Glass) -> Int {
+pub spec fn panes_for(item: Item, scale: Scale, glass: Glass) -> Int {
   amount = match glass {
     :ruby => max(item.left - item.right, 0)
     :violet => min(item.left, item.right)
