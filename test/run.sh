@@ -21,3 +21,13 @@ awk 'BEGIN {
 }' > long.csv
 timeout 30 "$PROGRAM" long.csv > chart
 test "$(tr -cd Q < chart | wc -c)" -eq 50000
+
+# With 5,000 of the 10,000 items in the basket, each label is still there just once.
+timeout 30 "$PROGRAM" many.csv $(seq -f '--basket=no%g' 0 2 9998) > chart
+test "$(grep -o 'no[0-9][0-9]*' chart | sort | uniq -u | wc -l)" -eq 10000
+test "$(sed '1,/In the basket/d' chart | grep -c 'no[0-9]')" -eq 5000
+
+# 500 of the largest sheets have all their panes, on the line and in the bar. The key has two more.
+awk 'BEGIN { print "Sheets,Ann,Bob"; for (i = 0; i < 500; i++) print "no" i ",2000,1000" }' > sheets.csv
+timeout 30 "$PROGRAM" sheets.csv --pane 1 > chart
+test "$(grep -oF '╳' chart | wc -l)" -eq 1000002
