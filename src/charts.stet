@@ -16,12 +16,7 @@ pub type Width = Int where 60 <= it <= 1000
 // very long figures need that. The view has to have passed its `check`.
 pub fn draw(quarrel: Quarrel, max_width: Width, view: View = View {}) -> Picture {
   claim has_all_panes(result, view.hanging(quarrel), scale_for(view.hanging(quarrel), view.pane))
-
-  // The shutters are only shut if no item has anything shared, and only wide open if all are ties.
-  claim before houses.draw(_, _, opening) {
-    (if opening == 0 { quarrel.items.all(item => item.left == 0 or item.right == 0) })
-      and (if opening == agreement.wide_open { quarrel.items.all(item => item.left == item.right) })
-  }
+  claim before houses.draw(_, _, opening) { is_honest(opening, quarrel) }
 
   // Some choices have no symmetric answer, such as which way a tied sock points. So a quarrel is
   // always laid out with its names in sorted order, and then turned around if need be.
@@ -36,6 +31,12 @@ pub fn draw(quarrel: Quarrel, max_width: Width, view: View = View {}) -> Picture
   prove scale_for(turned, view.pane) == scale_for(hanging, view.pane)
   proof swapping_exchanges_the_panes(hanging.items, turned.items, scale_for(hanging, view.pane))
   mirrors.reflect(chart)
+}
+
+// The shutters are only shut if no item has anything shared, and only wide open if all are ties.
+spec fn is_honest(opening: Int, quarrel: Quarrel) -> Bool {
+  (if opening == 0 { quarrel.items.all(item => item.left == 0 or item.right == 0) })
+    and (if opening == agreement.wide_open { quarrel.items.all(item => item.left == item.right) })
 }
 
 spec fn are_swapped(items: [Item], swapped: [Item]) -> Bool {
@@ -77,6 +78,13 @@ pub proof fn swapping_mirrors_the_chart(quarrel: Quarrel, max_width: Width, view
   prove quarrel.swapped().swapped() == quarrel
 
   mirrors.twice_is_the_original()
+}
+
+// The shutters go by the whole quarrel, whatever is in the basket.
+fn opening_for(quarrel: Quarrel) -> agreement.Opening {
+  claim is_honest(result, quarrel)
+
+  agreement.opening(quarrel.totals())
 }
 
 // The one scale of the whole chart.
@@ -121,7 +129,7 @@ fn lay_out(quarrel: Quarrel, max_width: Width, view: View) -> Picture {
   var picture = Picture { width }
   roof_row = houses.draw_sky(edit picture, quarrel)
   laundry.draw(edit picture, wall_width)
-  houses.draw(edit picture, roof_row, agreement.opening(quarrel.totals()))
+  houses.draw(edit picture, roof_row, opening_for(quarrel))
   courtyard.draw(edit picture, quarrel, view, laundry.panes(), scale)
   picture
 }
