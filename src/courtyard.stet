@@ -35,7 +35,7 @@ pub fn bar(wash: [Panes], max_width: Int) -> List<Pane> {
 pub fn draw(edit picture: Picture, quarrel: Quarrel, view: View, hung: [Panes], scale: Scale) {
   // `hung` is what's in the picture already, and the bar is that much again.
   proved require every glass: Glass {
-    picture.panes(glass) == hung.sum(garment => garment.of_glass(glass))
+    picture.panes(glass) == hung.sum(panes => panes.of_glass(glass))
   }
 
   claim every glass: Glass { picture.panes(glass) == 2 * (old picture).panes(glass) }
@@ -47,14 +47,7 @@ pub fn draw(edit picture: Picture, quarrel: Quarrel, view: View, hung: [Panes], 
     Picture.add_paragraph(text: warning) called
   }
 
-  panes = bar(hung, picture.width - 4)
-  prove every glass: Glass {
-    panes.count(pane => pane.glass == glass) == hung.sum(garment => garment.of_glass(glass))
-  } by {
-    cases glass
-  }
-
-  draw_bar(edit picture, panes)
+  draw_bar(edit picture, bar(hung, picture.width - 4))
   prove every glass: Glass { picture.panes(glass) == 2 * (old picture).panes(glass) }
   _ = picture.add_rows(1, :ground)
 

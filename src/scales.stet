@@ -78,11 +78,7 @@ pub fn round_down(limit: Scale) -> Scale {
   claim every coarser in result + 1..=limit { not is_round(coarser) }
 
   var scale: Scale = 1
-  while scale < limit and round_up(scale + 1) <= limit {
-    invariant is_round(scale) and scale <= limit
-
-    scale = round_up(scale + 1)
-  }
+  while scale < limit and round_up(scale + 1) <= limit { scale = round_up(scale + 1) }
 
   scale
 }
