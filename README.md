@@ -20,25 +20,47 @@ plain numbers from 0 up, with at most six decimals. With no input, it draws the 
 
 A terminal gets 256 colors. A pipe, `NO_COLOR` or `--plain` gets textures, where ruby `╱` and blue `╲`
 cross to make violet `╳`, and `--color` keeps the colors in a pipe. [test/sample.out](test/sample.out)
-is the sample in textures. It exits with 1 for a mistake in the input, and with 2 for a wrong option
-or a file that can't be read. If the chart can't be written, as on a full disk, it exits with 101.
+is the sample in textures. It exits with 1 for a mistake in the input, and with 2 for a wrong option,
+one that doesn't suit the input, or a file that can't be read. If the chart can't be written, as on a
+full disk, it exits with 101.
+
+## Seeing the small things
+
+One large item can flatten the rest. When a hanging item has a color that's above zero but gets no
+pane, a warning under the note on the scale counts such items, as in [test/estate.out](test/estate.out).
+It advises the largest round `--pane` that would show every color, if one is allowed. These two options
+work together, and with the others.
+
+- `--pane AMOUNT` sets what one pane is worth. The amount is written like a figure, is above 0, and
+  needn't be round. If a hanging figure is over 2000 times that, it's refused, with the smallest round
+  amount that fits. A garment of over 101 panes is a sheet, which grows downward once it fills the room
+  between the houses.
+- `--basket LABEL` takes every item with exactly that label off the line, and lists it with its figures
+  above the verdict, as in [test/estate_basket.out](test/estate_basket.out). It can be repeated. The
+  scale, the bar and its totals then go by the hanging items. The shutters and the verdict still go by
+  the whole quarrel, and a second verdict leaves the basket out. A label that matches nothing is
+  refused, and so is leaving nothing hanging.
 
 ## How sure it is
 
 The proofs start from a quarrel that has been read. For the panes and the swap, they end at the grid of
-cells that's printed. For the shutters, the totals, the verdict and the note on the scale, they end at
-the call that draws each, and that it shows on the grid is only tested. They hold for any chart that
-gets drawn. That every accepted input can be drawn is only tested.
+cells that's printed. For the shutters, the totals, the basket, the verdict, the note on the scale and
+the warning, they end at the call that draws each, and that it shows on the grid is only tested. They
+hold for any chart that gets drawn, whatever the pane and the basket. That everything that's accepted
+can be drawn is only tested.
 
 | Rule | Proved | Only tested |
 |-|-|-|
-| Scale | It's the smallest round amount that fits every figure in 100 panes, and it's the one that the note is given. | How the number is written, and whether the note says that it rounded. |
+| Scale | It's the pane that was asked for, or else the smallest round amount that fits every hanging figure in 100 panes. It's the one that the note is given. | How the number is written, and whether the note says that it rounded. |
 | Area | Violet is the lower figure, and ruby or blue is the difference. Each is measured to the nearest pane, and the wash on the grid has just that many panes of each color in all. | That each garment on the grid has its own item's panes, with that item's label and figures under it. Its shape. |
-| Bar | It adds as many panes of each color to the grid as the wash has. The totals are the exact sums of the figures. | The bar's shape, and how the totals are written under it. |
-| Place | The lines hold as many items as the quarrel has. Each is given a place on the side of its higher figure, or in the middle for a tie. Along a line, a wider gap gets a place farther from the middle. No two places overlap. | That an item is on the first line with room, is drawn at its place, and fits in it. |
+| Bar | It adds as many panes of each color to the grid as the wash has. The totals are the exact sums of the hanging figures. | The bar's shape, and how the totals are written under it. |
+| Place | The lines hold as many items as there are to hang. Each is given a place on the side of its higher figure, or in the middle for a tie. Along a line, a wider gap gets a place farther from the middle. No two places overlap. | That an item is on the first line with room, is drawn at its place, and fits in it. |
 | Swap | The swapped quarrel's grid is the original's with each row reversed, and ruby and blue exchanged. | That lopsided characters, such as `<` and `╭`, are turned around. |
-| Shutters | The houses are given the setting for the exact totals. It never drops as the shared part grows. It's shut only if nothing is shared, and wide open only if everything is. In between, it goes up a step for each seventh that's shared. | How each setting is drawn. |
-| Verdict | It's worked out from the exact totals. It says that they agree on all of it, or on none of it, only if that's so. A percentage is rounded down. | Its words for less than 1%, and for all zeros. |
+| Shutters | The houses are given the setting for the whole quarrel's exact totals. It never drops as the shared part grows. It's shut only if nothing is shared, and wide open only if everything is. In between, it goes up a step for each seventh that's shared. | How each setting is drawn. |
+| Verdict | It's worked out from the whole quarrel's exact totals. It says that they agree on all of it, or on none of it, only if that's so. A percentage is rounded down. | Its words for less than 1%, and for all zeros. The second verdict, which leaves out the basket. |
+| Basket | Each item goes either to the wash or to the basket's list, exactly once, by its label. | How the list is written, and its order. |
+| Warning | There's one just when a hanging color is above zero and gets no pane, and it's given the count of those items. Its advice is the largest round amount that `--pane` allows and that loses no color. It has none only if there's no such amount. | Its words. |
+| Refusals | The check of the options passes just when every basket label matches an item, something hangs, and no hanging figure is over 2000 times the pane. | That the command stops if it fails. Which label or amount the message names. |
 | Color | Every shade of ruby, violet or blue has a palette code of that color, and no scenery does. A pane is set in a shade of its own glass. | That each cell gets its own color's code on the terminal. |
 
 Reading the input, the options, wrapping labels in full and printing are only tested. Two test files
