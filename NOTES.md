@@ -1,9 +1,9 @@
 # Notes
 
 ## Open questions
-- How much is "the room there is" for a large sheet? Here it's the rope between the pulleys, which is
-  51 columns of an 80-column chart. A sheet that isn't a tie gets 6 fewer, so that it can hang 3 from
-  the middle, as rule 3 needs. A wider one would be a little shorter, but its side would be hard to see.
+- What should happen when a unit makes a total, or a row of figures in the basket, too wide for its
+  place? Here the chart widens just enough, as it does for long figures on the line, so it can be wider
+  than the terminal. The alternative is to move the totals or to put the unit on a row of its own.
 
 ## Rules that must always hold
 1. I can trust the colored area: whatever a pane is worth, it's the same on every garment and in the
@@ -19,6 +19,9 @@
    the first verdict are the same whatever is in the basket.
 8. No color vanishes from the wash without a warning, and taking the warning's advice always gives a
    chart that needs none.
+9. A unit changes only how an amount is written. Take away the unit and the commas, and it's exactly
+   the same number.
+10. The panes of each color, the shutters and the verdicts are the same with any unit as with none.
 
 ## Other rules
 - Agreement is the sum of the lower figures over the sum of the higher ones. The shutters and the
@@ -31,14 +34,19 @@
   those very panes, so it can stray from the exact totals under it.
 - Up to 24 panes make a sock, up to 67 a shirt, and more a sheet. An item too small for a pane is a
   bare peg with its label and figures.
-- A sheet of over 101 panes has about three times as many columns as rows, if there's room. It hangs as
-  much nearer the middle as its width needs, and doesn't draw the items on other lines in with it.
+- A sheet of over 101 panes has about three times as many columns as rows, if there's room. Its room is
+  the rope, less the 6 columns that it needs to hang to one side, unless it's a tie. It hangs as much
+  nearer the middle as its width needs, and doesn't draw the items on other lines in with it.
 - Items are hung widest gap first, each on the first line with room. Along a line, a wider gap is
   farther from the middle, whichever sides the two are on, but the distance isn't to scale. Something
   of even width is centered half a column off its place. Ties each need a line's middle.
 - The bar grows thicker as the wash grows, and its last column may be short.
 - The chart fills the terminal from 60 up to 120 columns, or 80 in a pipe, less one if that's even.
-  It's wider only if very long figures on the line need the room.
+  It's wider only if very long amounts need the room: the figures on the line, those in the basket, or
+  the totals, which keep at least a column between them.
+- The warning's advice has no unit or commas, so that it can be typed as it stands.
+- A unit that ends with a period doesn't end the sentence: "One pane is worth 5 hrs.."
+- `--basket` and `--unit` take the next argument, even if it begins with a dash.
 - Labels wrap at 12 columns, and a word is only broken past 21. Control characters show as U+FFFD.
 - The separator is whichever one comes between two figures, so the words may have the others in them.
 - The two names have to differ, and can't both be numbers, since that's likely a forgotten heading.
