@@ -123,8 +123,8 @@ fn lay_out(quarrel: Quarrel, max_width: Width, view: View) -> Picture {
   hanging = view.hanging(quarrel)
   scale = scale_for(hanging, view.pane)
   odd_width = max_width - (1 - max_width % 2)
-  width = max(odd_width, wash.min_width(hanging.items) + 2 * wall_width)
-  laundry = Wash(hanging.items, scale, width - 2 * wall_width)
+  width = max(odd_width, wash.min_width(hanging.items, view.unit) + 2 * wall_width)
+  laundry = Wash(hanging.items, scale, view.unit, width - 2 * wall_width)
 
   var picture = Picture { width }
   roof_row = houses.draw_sky(edit picture, quarrel)

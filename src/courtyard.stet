@@ -7,6 +7,7 @@ import ./paints
 import ./pictures { Picture, has_same_panes }
 import ./quarrels { Item, Quarrel }
 import ./scales { Panes, Scale }
+import ./units { Unit }
 import ./views { View }
 import ./warnings
 import ./wash
@@ -39,10 +40,14 @@ pub fn draw(edit picture: Picture, quarrel: Quarrel, view: View, hung: [Panes], 
   }
 
   claim every glass: Glass { picture.panes(glass) == 2 * (old picture).panes(glass) }
-  claim draw_totals(quarrel: quarrel, totals: view.hanging(quarrel).totals()) called
+  claim draw_totals(
+    quarrel: quarrel,
+    totals: view.hanging(quarrel).totals(),
+    unit: view.unit,
+  ) called
   claim Picture.add_paragraph(text: agreement.verdict(quarrel.totals())) called
-  claim Picture.add_paragraph(text: scale_note(view.hanging(quarrel), scale)) called
-  claim draw_basket(items: view.in_basket(quarrel)) called
+  claim Picture.add_paragraph(text: scale_note(view.hanging(quarrel), scale, view.unit)) called
+  claim draw_basket(items: view.in_basket(quarrel), unit: view.unit) called
   claim if warnings.warning(view.hanging(quarrel).items, scale) is some(warning) {
     Picture.add_paragraph(text: warning) called
   }
@@ -53,13 +58,13 @@ pub fn draw(edit picture: Picture, quarrel: Quarrel, view: View, hung: [Panes], 
 
   hanging = view.hanging(quarrel)
   totals = hanging.totals()
-  draw_totals(edit picture, quarrel, totals)
+  draw_totals(edit picture, quarrel, totals, view.unit)
   _ = picture.add_rows(1, :ground)
 
   basket = view.in_basket(quarrel)
-  draw_basket(edit picture, basket)
+  draw_basket(edit picture, basket, view.unit)
   draw_verdicts(edit picture, quarrel.totals(), if basket.is_empty() { none } else { totals })
-  draw_notes(edit picture, hanging, scale)
+  draw_notes(edit picture, hanging, scale, view.unit)
   _ = picture.add_rows(1, :ground)
 }
 
@@ -92,7 +97,7 @@ fn draw_ray(edit picture: Picture, column: Int, bar_top: Int, glass: Glass) {
 
 type Total { glass: Glass, amount: Amount, caption: Text, center: Int }
 
-fn draw_totals(edit picture: Picture, quarrel: Quarrel, totals: Split) {
+fn draw_totals(edit picture: Picture, quarrel: Quarrel, totals: Split, unit: Unit) {
   claim has_same_panes(picture, old picture)
 
   side = picture.width / 6
@@ -111,7 +116,7 @@ fn draw_totals(edit picture: Picture, quarrel: Quarrel, totals: Split) {
   caption_width = picture.width / 3 - 6
   for total in columns {
     ink: paints.Paint = :tinted(total.glass, :lettering)
-    picture.write_centered(total.center, top, amounts.format(total.amount), ink)
+    picture.write_centered(total.center, top, unit.format(total.amount), ink)
 
     caption = labels.wrap(total.caption, caption_width, caption_width)
     for at, text in caption {
@@ -125,7 +130,7 @@ fn draw_totals(edit picture: Picture, quarrel: Quarrel, totals: Split) {
   }
 }
 
-fn draw_basket(edit picture: Picture, items: [Item]) {
+fn draw_basket(edit picture: Picture, items: [Item], unit: Unit) {
   claim has_same_panes(picture, old picture)
 
   if items.is_empty() { return }
@@ -134,7 +139,7 @@ fn draw_basket(edit picture: Picture, items: [Item]) {
   for item in items {
     picture.add_paragraph(item.label, :chalk, :ground)
     row = picture.add_rows(1, :ground)
-    wash.draw_figures(edit picture, picture.middle(), row, item)
+    wash.draw_figures(edit picture, picture.middle(), row, item, unit)
   }
 
   _ = picture.add_rows(1, :ground)
@@ -149,19 +154,19 @@ fn draw_verdicts(edit picture: Picture, whole: Split, without_basket: Split?) {
   }
 }
 
-fn draw_notes(edit picture: Picture, hanging: Quarrel, scale: Scale) {
+fn draw_notes(edit picture: Picture, hanging: Quarrel, scale: Scale, unit: Unit) {
   claim has_same_panes(picture, old picture)
 
-  picture.add_paragraph(scale_note(hanging, scale), :faint, :ground)
+  picture.add_paragraph(scale_note(hanging, scale, unit), :faint, :ground)
   if warnings.warning(hanging.items, scale) is some(warning) {
     picture.add_paragraph(warning, :chalk, :ground)
   }
 }
 
-fn scale_note(quarrel: Quarrel, scale: Scale) -> Text {
-  claim result.starts_with("One pane is worth {amounts.format(scale)}.")
+fn scale_note(quarrel: Quarrel, scale: Scale, unit: Unit) -> Text {
+  claim result.starts_with("One pane is worth {unit.format(scale)}.")
 
   is_exact = quarrel.items.all(item => item.left % scale == 0 and item.right % scale == 0)
   rounding = if is_exact { "" } else { " Each color of a garment is rounded to whole panes." }
-  "One pane is worth {amounts.format(scale)}.{rounding}"
+  "One pane is worth {unit.format(scale)}.{rounding}"
 }

@@ -9,7 +9,7 @@ test "the bar is one block, with ruby on the left and blue on the right" (
 }
 
 fn note_for(rows: Str, scale: Scale) -> Text {
-  scale_note(quarrels.parse(",Ann,Bob\n{rows}"), scale)
+  scale_note(quarrels.parse(",Ann,Bob\n{rows}"), scale, :unitless)
 }
 
 expect note_for("Cat,3,4.5", 500_000) == "One pane is worth 0.5."

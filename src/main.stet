@@ -9,6 +9,7 @@ import ./charts { Width }
 import ./printing { Style }
 import ./quarrels
 import ./scales { Scale }
+import ./units { Unit }
 import ./views { View }
 
 const sample_csv: [u8] = embed "sample.csv"
@@ -27,6 +28,11 @@ PaneWorth is FromText {
   }
 }
 
+// Returns the argument as it would read if it were a label in the input.
+fn tidied(argument: cli.AnyText) -> Text {
+  quarrels.printable(system.raw_name_bytes(argument.text()).utf8_lossy())
+}
+
 // Hangs two people's figures on one clothesline, and shows how much they already agree.
 data Options {
   file: cli.FileOrDash?,  // CSV: a line such as Chores,Ann,Bob and then lines such as Dishes,30,25
@@ -34,15 +40,22 @@ data Options {
   width: Width?,  // columns to fill, in place of the terminal's
   pane: PaneWorth?,  // what one pane is worth, if no hanging figure is over 2000 times that
   basket: List<cli.AnyText>,  // take the items with this label off the line, and list them
+  unit: cli.AnyText?,  // what the figures are in: $, £, € or ¥ goes before each, other text after
   swap: Bool,  // have the neighbors change houses
   color: Bool,  // use color even in a pipe
   plain: Bool,  // use textures in place of color
 }
   where not (color and plain), "choose one of --color and --plain",
-    not sample or file is none, "choose one of FILE and --sample"
+    not sample or file is none, "choose one of FILE and --sample",
+    unit is not some(text) or units.parse(tidied(text)) is not none,
+    "--unit must be 1 to 20 columns wide"
 
 Options is cli.Cli {
-  file as "FILE", width as "-w --width", pane as "--pane AMOUNT", basket as "--basket LABEL"
+  file as "FILE",
+  width as "-w --width",
+  pane as "--pane AMOUNT",
+  basket as "--basket LABEL",
+  unit as "--unit TEXT"
 }
 
 fn chart_width(options: Options) -> Width {
@@ -60,9 +73,14 @@ fn chart_style(options: Options) -> Style {
   if options.plain or terminal.palette(:output) is :plain | :no_color { :plain } else { :colored }
 }
 
+fn chart_unit(options: Options) -> Unit {
+  text = options.unit else return :unitless
+  units.parse(tidied(text)) else panic("the unit was checked when read")
+}
+
 fn chart_view(options: Options) -> View {
-  typed = options.basket.map(label => system.raw_name_bytes(label.text()).utf8_lossy())
-  View { pane: options.pane?.scale, basket: Set.of(typed.map(label => quarrels.printable(label))) }
+  basket = Set.of(options.basket.map(tidied))
+  View { pane: options.pane?.scale, basket, unit: chart_unit(options) }
 }
 
 fn report(exit_code: u8, message: Str) -> u8 {

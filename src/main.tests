@@ -194,3 +194,69 @@ test "a color that's too small for a pane gets a warning, with advice if there i
       == CommandResult { stdout: flat_chart }
   })
 }
+
+const pounds_chart: Str = embed "../test/pounds.out"
+const hours_chart: Str = embed "../test/hours.out"
+const dollars_chart: Str = embed "../test/dollars.out"
+const square_feet_chart: Str = embed "../test/square_feet.out"
+
+test "--unit goes with each figure, the totals and the pane" with scenarios {
+  with_tool(() => {
+    heirlooms = "Mum's estate,Jo,Sam\nCar,9000,7000\nPiano,2400,1000\nRing,1500,3800\n"
+    expect run_command("--unit £", input: heirlooms) == CommandResult { stdout: pounds_chart }
+    expect run_command("--unit h", input: "Chores,Ann,Bob\nDishes,30,25\nThe cat,1,10\n")
+      == CommandResult { stdout: hours_chart }
+  })
+}
+
+test "--unit works with the other options" with scenarios {
+  with_tool(() => {
+    rows = "House,1250000,1180000.5\nClock,900,700\nTools,300,300\nStamp,0.125,0\n"
+    arguments = "--unit '$' --basket House --basket Stamp --swap --pane 12.5"
+    expect run_command(arguments, input: "Mum's estate,Jo,Sam\n{rows}")
+      == CommandResult { stdout: dollars_chart }
+
+    garden = "The garden,Ann,Bob\nLawn,1500,1234.5678\nShed,100,150\n"
+    expect run_command("--unit ' sq  ft ' --basket Lawn --pane 2.5", input: garden)
+      == CommandResult { stdout: square_feet_chart }
+  })
+}
+
+test "--unit takes any text, and tidies it like a label" with scenarios {
+  (text, figures) = each(
+    (" £\u{a0}", "£30 > £25"),
+    ("sq\t\nft", "30 sq ft > 25 sq ft"),
+    ("-ish", "30 -ish > 25 -ish"),
+    ("\u{1b}[m", "30 \u{fffd}[m > 25 \u{fffd}[m"),
+  )
+
+  with_tool(() => {
+    expect run_command("chores.csv --unit '{text}'").stdout.contains(figures)
+  })
+}
+
+test "a unit that's blank or too wide is refused, before the input is read" with scenarios {
+  text = each("", "  ", "\u{200b}", "hours every fortnight")
+  input = each("Chores,Ann,Bob\nDishes,30,25\n", "not a quarrel")
+  with_tool(() => {
+    expect run_command("--unit '{text}'", input: input)
+      == refusal("--unit must be 1 to 20 columns wide (see --help)")
+  })
+}
+
+test "the input, the errors and the warning's advice have no unit" with scenarios {
+  with_tool(() => {
+    input = "Chores,Ann,Bob\nDishes,30,25\nThe cat,£4,10\n"
+    result = run_command("--unit £", input: input)
+    expect result.exit_code == 1 and result.stdout == "" and result.stderr.contains("£4")
+    expect result == run_command("", input: input)
+    expect run_command("--unit £ --pane 1", input: ",Jo,Sam\nFarm,5000000,0")
+      == too_large("Farm", "2500")
+    expect run_command("--unit £", input: ",Jo,Sam\nFarm,5000000,4998000").stdout
+      .contains("Try --pane 2500.")
+  })
+}
+
+test "the help describes --unit" with scenarios {
+  with_tool(() => { expect run_command("--help").stdout.contains("--unit TEXT") })
+}

@@ -25,3 +25,6 @@ pub fn Unit.format(self, amount: Amount) -> Text {
     :other(name) => "{number.with_commas()} {name}"
   }
 }
+
+// The columns that the amount takes when it's written.
+pub fn Unit.width(self, amount: Amount) -> Int { unicode.display_width(@format(amount)) }

@@ -2,10 +2,11 @@
 import ./amounts
 import ./quarrels { Item, Quarrel }
 import ./scales { Scale }
+import ./units { Unit }
 
 // With no `pane`, the chart chooses what one is worth. `basket` has the labels to take off the
 // line.
-pub data View { pane: Scale? = none, basket: Set<Text> = Set() }
+pub data View { pane: Scale? = none, basket: Set<Text> = Set(), unit: Unit = :unitless }
 
 // The part of the quarrel that's on the line. Panics if that's nothing, which `check` refuses.
 pub fn View.hanging(self, quarrel: Quarrel) -> Quarrel {

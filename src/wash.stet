@@ -7,6 +7,7 @@ import ./paints { Shade }
 import ./pictures { Picture, has_same_panes }
 import ./quarrels { Item }
 import ./scales { Panes, Scale }
+import ./units { Unit }
 
 const label_width = 12
 const max_word_width = 21
@@ -14,20 +15,27 @@ const max_word_width = 21
 // The columns at each end of a line that its pulley or hook takes up.
 const fitting_width = 2
 
-type Hanging { item: Item, panes: Panes, garment: Garment, label: List<Text>, offset: Int = 0 }
+type Hanging {
+  item: Item,
+  unit: Unit,
+  panes: Panes,
+  garment: Garment,
+  label: List<Text>,
+  offset: Int = 0,
+}
   claim every glass: Glass {
     @garment.panes.count(pane => pane.glass == glass) == @panes.of_glass(glass)
   }
 
-fn Hanging.lettering_width(self) -> Int { max(labels.widest(@label), figures_width(@item)) }
+fn Hanging.lettering_width(self) -> Int { max(labels.widest(@label), figures_width(@item, @unit)) }
 
 fn Hanging.width(self) -> Int { max(@garment.width, @lettering_width()) }
 
 // The garment, then its label, then a row for the figures.
 fn Hanging.height(self) -> Int { @garment.height + @label.size + 1 }
 
-fn figures_width(item: Item) -> Int {
-  amounts.format(item.left).size + " = ".size + amounts.format(item.right).size
+fn figures_width(item: Item, unit: Unit) -> Int {
+  unit.width(item.left) + " = ".size + unit.width(item.right)
 }
 
 // The rope runs for `half_rope` columns on each side of the middle one.
@@ -35,8 +43,8 @@ pub type Wash { hangings: List<Hanging>, half_rope: Int }
 
 // The least room that the items' figures need between the walls. Labels and garments are made to
 // fit even the narrowest chart.
-pub fn min_width(items: [Item]) -> Int {
-  widest = items.map(item => figures_width(item)).max() else 0
+pub fn min_width(items: [Item], unit: Unit) -> Int {
+  widest = items.map(item => figures_width(item, unit)).max() else 0
   2 * (fitting_width + widest / 2 + lines.min_distance) + 1
 }
 
@@ -56,7 +64,7 @@ pub spec fn panes_due(items: [Item], scale: Scale, glass: Glass) -> Int {
 }
 
 // `width` is the room between the walls, which is odd.
-pub fn Wash.new(items: [Item], scale: Scale, width: Int) -> Wash {
+pub fn Wash.new(items: [Item], scale: Scale, unit: Unit, width: Int) -> Wash {
   claim result.panes().size == items.size and every at, item in items {
     every glass: Glass {
       result.panes()[at].of_glass(glass) == panes_for(item, scale, glass)
@@ -74,7 +82,7 @@ pub fn Wash.new(items: [Item], scale: Scale, width: Int) -> Wash {
 
     // Only a tie can take the whole rope, since anything else has to hang to one side.
     room = if item.left == item.right { rope } else { rope - 2 * lines.min_distance }
-    Hanging { item, panes, garment: garments.sew(panes, room), label }
+    Hanging { item, unit, panes, garment: garments.sew(panes, room), label }
   })
 
   Wash { hangings, half_rope: rope / 2 }
@@ -242,7 +250,7 @@ fn Hanging.draw(self, edit picture: Picture, rope_row: Int) {
     picture.write_centered(center, label_row + at, text, :scenery(:chalk))
   }
 
-  draw_figures(edit picture, center, label_row + @label.size, @item)
+  draw_figures(edit picture, center, label_row + @label.size, @item, @unit)
 }
 
 fn draw_garment(edit picture: Picture, center: Int, rope_row: Int, garment: Garment) {
@@ -279,13 +287,13 @@ fn glow(garment: Garment, pane: Pane) -> Shade {
   paints.glass_shade(20 - across - down, pane.spot.column, pane.spot.row)
 }
 
-pub fn draw_figures(edit picture: Picture, center: Int, row: Int, item: Item) {
+pub fn draw_figures(edit picture: Picture, center: Int, row: Int, item: Item, unit: Unit) {
   claim has_same_panes(picture, old picture)
 
-  left = amounts.format(item.left)
   sign = if item.left > item.right { ">" } else if item.left < item.right { "<" } else { "=" }
-  start = center - figures_width(item) / 2
-  picture.write(start, row, left, :tinted(:ruby, :lettering))
-  picture.draw(start + left.size + 1, row, sign, :scenery(:faint))
-  picture.write(start + left.size + 3, row, amounts.format(item.right), :tinted(:blue, :lettering))
+  start = center - figures_width(item, unit) / 2
+  sign_column = start + unit.width(item.left) + 1
+  picture.write(start, row, unit.format(item.left), :tinted(:ruby, :lettering))
+  picture.draw(sign_column, row, sign, :scenery(:faint))
+  picture.write(sign_column + 2, row, unit.format(item.right), :tinted(:blue, :lettering))
 }

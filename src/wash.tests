@@ -2,7 +2,9 @@
 // walls of an 80-column chart.
 fn spans(figures: [(Int, Int)]) -> List<List<(Int, Int)>> {
   items = figures.map(((left, right)) => Item { label: "Cat", left, right })
-  Wash(items, 1, 55).arrange().map(line => line.map(hanging => (hanging.offset, hanging.width())))
+  Wash(items, 1, :unitless, 55)
+    .arrange()
+    .map(line => line.map(hanging => (hanging.offset, hanging.width())))
 }
 
 test "a huge sheet takes the whole rope, but for what it needs to hang to one side" {
