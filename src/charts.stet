@@ -13,7 +13,7 @@ import ./wash { Wash, panes_due }
 pub type Width = Int where 60 <= it <= 1000
 
 // The picture has an odd width, so that it has a middle column. It's only wider than `max_width` if
-// very long figures need that. The view has to have passed its `check`.
+// very long amounts need that. The view has to have passed its `check`.
 pub fn draw(quarrel: Quarrel, max_width: Width, view: View = View {}) -> Picture {
   claim has_all_panes(result, view.hanging(quarrel), scale_for(view.hanging(quarrel), view.pane))
   claim before houses.draw(_, _, opening) { is_honest(opening, quarrel) }
@@ -123,7 +123,9 @@ fn lay_out(quarrel: Quarrel, max_width: Width, view: View) -> Picture {
   hanging = view.hanging(quarrel)
   scale = scale_for(hanging, view.pane)
   odd_width = max_width - (1 - max_width % 2)
-  width = max(odd_width, wash.min_width(hanging.items, view.unit) + 2 * wall_width)
+  wash_width = wash.min_width(hanging.items, view.unit) + 2 * wall_width
+  ground_width = courtyard.min_width(hanging.totals(), view.in_basket(quarrel), view.unit)
+  width = max(odd_width, max(wash_width, ground_width))
   laundry = Wash(hanging.items, scale, view.unit, width - 2 * wall_width)
 
   var picture = Picture { width }

@@ -5,6 +5,7 @@ import ./paints { Paint }
 import ./pictures { Cell }
 import ./printing
 import ./quarrels { Item }
+import ./units
 
 // Labels of every awkward sort. No two have a word in common.
 table Label | text: Str {
@@ -43,12 +44,21 @@ fn quarrel_of(entries: [Entry]) -> Quarrel {
 
 type PaneCount = Int where 1 <= it <= 2000
 
-// How many panes the highest hanging figure should come to, and a label to put in the basket.
-type Request { panes: PaneCount?, basket: Label? }
+table UnitName | text: Str {
+  currency     | "€"
+  longest      | "hours every weekend."
+  wide         | "平方メートル毎時間"
+  lopsided     | "(<e\u{301}👨‍👩‍👧"
+}
+
+// How many panes the highest hanging figure should come to, a label to put in the basket, and what
+// the figures are in.
+type Request { panes: PaneCount?, basket: Label?, unit: UnitName? }
 
 // The first item always hangs.
 fn Request.view(self, quarrel: Quarrel) -> View {
   var view = View {}
+  if @unit is some(name) { view.unit = units.parse(name.text) else panic("it's a unit") }
   if @basket is some(label) and label.text != quarrel.items[0].label { view.basket.add(label.text) }
 
   highest = view.hanging(quarrel).items.map(item => item.higher()).max() else 0
@@ -252,4 +262,42 @@ test "each ray is the color of the glass that it falls on" {
   var inks = rays.filter(cell => cell.mark == :stroke('┊')).map(cell => cell.ink)
   inks.dedup()
   expect inks == Glass.all.map(glass => Paint.tinted(glass, :beam))
+}
+
+const long_unit = "hours_every_weekend."
+
+// Draws the rows for 60 columns, with the widest unit and any House in the basket. Returns the
+// chart's width and its rows of text.
+fn with_long_unit(rows: Str) -> (Int, List<Text>) {
+  view = View { basket: Set.of(["House"]), unit: :other(long_unit) }
+  picture = draw(quarrels.parse(",Ann,Bob\n{rows}"), 60, view)
+  (picture.width, picture.rows.map(row => printing.line(row, :plain)))
+}
+
+test "the chart widens just enough for a row of figures in the basket" {
+  (width, rows) = with_long_unit("Cat,1,2\nHouse,999999999990.999999,999999999990.999998")
+  expect width == 89
+  expect rows.has("999,999,999,990.999999 {long_unit} > 999,999,999,990.999998 {long_unit}")
+}
+
+test "the chart widens just enough to keep a total on it" {
+  total = "999,999,999,999.999999 {long_unit}"
+  (figures, start) = each(("999999999999.999999,0", 0), ("0,999999999999.999999", 127 - 43))
+  (width, rows) = with_long_unit("Cat,{figures}")
+  expect width == 127 and rows.any(row => row.find_bytes(total) == start)
+}
+
+test "the chart widens just enough to keep the totals apart" {
+  third = "333333333333.333333"
+  total = "333,333,333,333.333333 {long_unit}"
+  (width, rows) = with_long_unit("Cat,{third},0\nDog,{third},{third}\nFern,0,{third}")
+  expect width == 131 and rows.has("{total} {total} {total}")
+}
+
+test "whatever unit is accepted can be drawn" (entries: Entries, text: Text, request: Request) {
+  quarrel = quarrel_of(entries)
+  unit = units.parse(quarrels.printable(text)) else return
+  for row in draw(quarrel, 60, View { ..request.view(quarrel), unit }).rows {
+    expect not printing.line(row, :plain).char_list().any(c => c.is_unsafe_to_print())
+  }
 }

@@ -95,36 +95,56 @@ fn draw_ray(edit picture: Picture, column: Int, bar_top: Int, glass: Glass) {
   }
 }
 
-type Total { glass: Glass, amount: Amount, caption: Text, center: Int }
+// The least odd width of chart that has room for the totals, and for the figures in the basket.
+pub fn min_width(totals: Split, basket: [Item], unit: Unit) -> Int {
+  widest = basket.map(item => wash.figures_width(item, unit)).max() else 0
+  var width = widest / 2 * 2 + 1
+  while not totals_fit(totals, unit, width) { width += 2 }
+  width
+}
+
+// The columns that the ruby, violet and blue totals are centered on.
+fn total_centers(width: Int) -> [Int; 3] { [width / 6, width / 2, width - 1 - width / 6] }
+
+// True if the totals are all on the chart, with a column between each and the next.
+fn totals_fit(totals: Split, unit: Unit, chart_width: Int) -> Bool {
+  centers = total_centers(chart_width)
+  var end = -1
+  for at, amount in [totals.ruby, totals.violet, totals.blue] {
+    width = unit.width(amount)
+    start = centers[at] - width / 2
+    if start <= end { return false }
+    end = start + width
+  }
+
+  end <= chart_width
+}
+
+type Total { glass: Glass, amount: Amount, caption: Text }
 
 fn draw_totals(edit picture: Picture, quarrel: Quarrel, totals: Split, unit: Unit) {
   claim has_same_panes(picture, old picture)
 
-  side = picture.width / 6
   columns = [
-    Total { glass: :ruby, amount: totals.ruby, caption: "only {quarrel.left}", center: side },
-    Total { glass: :violet, amount: totals.violet, caption: "shared", center: picture.middle() },
-    Total {
-      glass: :blue,
-      amount: totals.blue,
-      caption: "only {quarrel.right}",
-      center: picture.width - 1 - side,
-    },
+    Total { glass: :ruby, amount: totals.ruby, caption: "only {quarrel.left}" },
+    Total { glass: :violet, amount: totals.violet, caption: "shared" },
+    Total { glass: :blue, amount: totals.blue, caption: "only {quarrel.right}" },
   ]
 
   top = picture.add_rows(1, :ground)
   caption_width = picture.width / 3 - 6
-  for total in columns {
+  for index, total in columns {
+    center = total_centers(picture.width)[index]
     ink: paints.Paint = :tinted(total.glass, :lettering)
-    picture.write_centered(total.center, top, unit.format(total.amount), ink)
+    picture.write_centered(center, top, unit.format(total.amount), ink)
 
     caption = labels.wrap(total.caption, caption_width, caption_width)
     for at, text in caption {
       if top + 1 + at == picture.height() { _ = picture.add_rows(1, :ground) }
-      picture.write_centered(total.center, top + 1 + at, text, ink)
+      picture.write_centered(center, top + 1 + at, text, ink)
     }
 
-    start = total.center - labels.widest(caption) / 2
+    start = center - labels.widest(caption) / 2
     picture.set_swatch(start - 2, top + 1, total.glass)
     picture.set_swatch(start + labels.widest(caption) + 1, top + 1, total.glass)
   }

@@ -34,7 +34,7 @@ fn Hanging.width(self) -> Int { max(@garment.width, @lettering_width()) }
 // The garment, then its label, then a row for the figures.
 fn Hanging.height(self) -> Int { @garment.height + @label.size + 1 }
 
-fn figures_width(item: Item, unit: Unit) -> Int {
+pub fn figures_width(item: Item, unit: Unit) -> Int {
   unit.width(item.left) + " = ".size + unit.width(item.right)
 }
 
