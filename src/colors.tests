@@ -90,17 +90,21 @@ test "a whole sheet of each glass keeps its color in every shade" with scenarios
   expect_same_chart_in_color("Chores,Ann,Bob\nCat,100,0\nDog,100,100\nFern,0,100")
 }
 
+// Returns all that's written in ruby, in violet and in blue.
+fn lettering(printed: Str) -> List<Text> {
+  cells = printed.lines().flat_map(row => shown_cells(row))
+  [Hue.ruby, :violet, :blue].map(wanted => {
+    inked = cells.filter(cell => hue(cell.ink) == wanted and cell.character != '┊')
+    inked.map(cell => "{cell.character}").join("")
+  })
+}
+
 test "each neighbor's name and figures are lettered in their color" with scenarios {
   (first, second) = each(("Ann", "Bob"), ("Bob", "Ann"))
   scenarios.run(main.main, autostart: false, () => {
     printed = run_command("--color", input: "Chores,{first},{second}\nCat,70,25").stdout
-    cells = printed.lines().flat_map(row => shown_cells(row))
-    lettering = [Hue.ruby, :violet, :blue].map(wanted => {
-      inked = cells.filter(cell => hue(cell.ink) == wanted and cell.character != '┊')
-      inked.map(cell => "{cell.character}").join("")
-    })
-
-    expect lettering == ["{first}7045•only {first}•", "25•shared•", "{second}250•only {second}•"]
+    expect lettering(printed)
+      == ["{first}7045•only {first}•", "25•shared•", "{second}250•only {second}•"]
   })
 }
 
@@ -115,5 +119,16 @@ test "the figures in the basket are colored as they are on the line" with scenar
     })
 
     expect figures.size == 2 and figures[0] == figures[1]
+  })
+}
+
+test "a unit has the color of its number" with scenarios {
+  (first, second) = each(("Ann", "Bob"), ("Bob", "Ann"))
+  (unit, ruby, violet, blue) =
+    each(("£", "£70£45", "£25", "£25£0"), ("h", "70 h45 h", "25 h", "25 h0 h"))
+  scenarios.run(main.main, autostart: false, () => {
+    printed = run_command("--color --unit {unit}", input: ",{first},{second}\nCat,70,25").stdout
+    expect lettering(printed)
+      == ["{first}{ruby}•only {first}•", "{violet}•shared•", "{second}{blue}•only {second}•"]
   })
 }

@@ -23,7 +23,7 @@ pub data Reading {
   wash: List<Hung>,
   bar: Glass,
   bar_rows: Int,
-  totals: List<Text>,
+  totals: Text,
   captions: Text,
   uncovered: List<Int>,  // for each row of each window, the half columns that no shutter covers
   basket: List<Text>,    // the rows above the verdict, after the empty one under the captions
@@ -48,7 +48,7 @@ pub fn read(printed: Str) -> Reading {
     wash: read_wash(grid[roof + 4..ground + 1]),
     bar: count_glass(rows[ground + 1..key].join("")),
     bar_rows: rows[ground + 1..key].count(row => count_glass(row) != count_glass("")),
-    totals: rows[key - 1].words().map(word => Text(word)),
+    totals: rows[key - 1],
     captions: rows[key].words().list().join(" "),
     uncovered: grid[roof + 2..roof + 6].flat_map(row => {
       [row[..wall_width], row.last_items(wall_width)].map(house => uncovered_halves(house))

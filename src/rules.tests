@@ -6,7 +6,14 @@ import ./readings { Glass, Reading }
 
 // The figures are in millionths.
 data Entry { label: Text, left: Int, right: Int, is_in_basket: Bool = false }
-data Dispute { entries: List<Entry>, is_ann_first: Bool = true, width: Int = 80, pane: Int? = none }
+
+data Dispute {
+  entries: List<Entry>,
+  is_ann_first: Bool = true,
+  width: Int = 80,
+  pane: Int? = none,
+  unit: Text? = none,
+}
 
 // A generated dispute has figures of like size, so that most of its garments have panes.
 type Figure = Int where 0 <= it <= 300
@@ -37,6 +44,20 @@ fn decimal(millionths: Int) -> Text {
   text.trim_suffix(".")
 }
 
+fn Dispute.written(self, millionths: Int) -> Text {
+  unit = @unit else return decimal(millionths)
+  var number = Text(decimal(millionths % one).trim_prefix("0")), whole = millionths / one
+  while whole >= 1000 {
+    number = ",{(whole % 1000).zero_pad(3)}{number}"
+    whole /= 1000
+  }
+
+  if unit is not "$" | "£" | "€" | "¥" { return "{whole}{number} {unit}" }
+
+  has_one_decimal = millionths % one != 0 and millionths % (one / 10) == 0
+  "{unit}{whole}{number}{if has_one_decimal { "0" } else { "" }}"
+}
+
 fn Dispute.csv(self) -> Text {
   heading = if @is_ann_first { "Chores,Ann,Bob\n" } else { "Chores,Bob,Ann\n" }
   rows = @entries.map(entry => "{entry.label},{decimal(entry.left)},{decimal(entry.right)}")
@@ -46,6 +67,7 @@ fn Dispute.csv(self) -> Text {
 fn Dispute.arguments(self) -> Text {
   var arguments = "--width {@width}"
   if @pane is some(pane) { arguments.add(" --pane {decimal(pane)}") }
+  if @unit is some(unit) { arguments.add(" --unit '{unit}'") }
   for entry in @entries {
     if entry.is_in_basket { arguments.add(" --basket '{entry.label}'") }
   }
@@ -57,9 +79,9 @@ fn Dispute.hanging(self) -> Dispute {
   Dispute { ..self, entries: @entries.filter(entry => not entry.is_in_basket) }
 }
 
-fn Entry.figures(self) -> Text {
-  sign = ["<", "=", ">"][(@left - @right).sign() + 1]
-  "{decimal(@left)} {sign} {decimal(@right)}"
+fn Dispute.figures(self, entry: Entry) -> Text {
+  sign = ["<", "=", ">"][(entry.left - entry.right).sign() + 1]
+  "{@written(entry.left)} {sign} {@written(entry.right)}"
 }
 
 fn Entry.glass(self, scale: Int) -> Glass {
@@ -123,7 +145,7 @@ fn Dispute.scale_note(self) -> Text {
     min(entry.left, entry.right) % scale != 0 or (entry.left - entry.right) % scale != 0
   })
 
-  note = "One pane is worth {decimal(scale)}."
+  note = "One pane is worth {@written(scale)}."
   if is_rounded { "{note} Each color of a garment is rounded to whole panes." } else { note }
 }
 
@@ -160,7 +182,7 @@ fn expect_true_wash(dispute: Dispute, chart: Reading) {
     found = chart.wash.filter(hung => hung.label == entry.label)
     expect found.size == 1
     expect found[0].glass == entry.glass(scale)
-    expect found[0].figures == entry.figures()
+    expect found[0].figures == dispute.figures(entry)
     if found[0].glass.total() > 101 { expect_large_sheet(found[0], entry, chart.width) }
 
     // A tie that's an even number of columns wide has to be half a column off.
@@ -208,23 +230,50 @@ fn expect_true_courtyard(dispute: Dispute, chart: Reading) {
   expect chart.captions
     == "\u{2571} only {first} \u{2571} ╳ shared ╳ \u{2572} only {second} \u{2572}"
 
-  both = dispute.lower_sum()
-  left = dispute.entries.sum(entry => entry.left)
-  right = dispute.entries.sum(entry => entry.right)
-  expect chart.totals == [decimal(left - both), decimal(both), decimal(right - both)]
+  expect dispute.totals_row(chart.width) == chart.totals
+}
+
+// Returns none if the totals would touch each other, or run off a chart of that width.
+fn Dispute.totals_row(self, width: Int) -> Text? {
+  both = @lower_sum()
+  left = @entries.sum(entry => entry.left) - both
+  right = @entries.sum(entry => entry.right) - both
+  var row = ""
+  for (amount, center) in [(left, width / 6), (both, width / 2), (right, width - 1 - width / 6)] {
+    total = @written(amount)
+
+    // A total of even width is half a column off, toward Ann.
+    spaces = center - (total.char_count() - Int(not @is_ann_first)) / 2 - row.char_count()
+    if spaces < Int(row != "") { return none }
+    row.add(" ".repeat(spaces) + total)
+  }
+
+  if row.char_count() <= width { row } else { none }
+}
+
+fn Dispute.widest_figures(self) -> Int {
+  @entries.map(entry => @figures(entry).char_count()).max() else 0
 }
 
 // The walls and fittings take 28 columns, and an item has to be able to hang 3 from the middle.
 fn expect_asked_width(dispute: Dispute, chart: Reading) {
   odd_width = dispute.width - Int(dispute.width % 2 == 0)
-  widest = dispute.entries.map(entry => entry.figures().size).max() else 0
-  expect chart.width == max(odd_width, 35 + widest - widest % 2)
+  hanging = dispute.hanging()
+  widest = hanging.widest_figures()
+  var width = max(odd_width, 35 + widest - widest % 2)
+
+  // Only a unit can make the basket or the totals need more than that.
+  if dispute.unit is not none {
+    while width < dispute.widest_figures() or hanging.totals_row(width) is none { width += 2 }
+  }
+
+  expect chart.width == width
 }
 
 fn expect_true_basket(dispute: Dispute, chart: Reading) {
   var rows = List<Text>()
   for entry in dispute.entries {
-    if entry.is_in_basket { rows += [entry.label, entry.figures()] }
+    if entry.is_in_basket { rows += [entry.label, dispute.figures(entry)] }
   }
 
   if rows.is_empty() {
@@ -239,7 +288,7 @@ fn expect_true_basket(dispute: Dispute, chart: Reading) {
 fn expect_true_chart(dispute: Dispute) {
   hanging = dispute.hanging()
   with_chart(dispute, chart => {
-    expect_asked_width(hanging, chart)
+    expect_asked_width(dispute, chart)
     expect_true_wash(hanging, chart)
     expect_wider_gaps_farther_out(hanging, chart)
     expect_true_courtyard(hanging, chart)
@@ -349,9 +398,12 @@ test "each verdict has its form for the basket, and long figures there don't wid
   expect_true_chart(Dispute { entries, width: 60, is_ann_first: each(true, false) })
 }
 
-test "adding the warning's advice to the command gives a chart that needs none" (seed: Seed)
-    with scenarios {
+test "adding the warning's advice to the command gives a chart that needs none" (
+  seed: Seed,
+  unit: UnitName?,
+) with scenarios {
   var dispute = seed.dispute()
+  if unit is some(name) { dispute.unit = name.text }
   dispute.entries[0].is_in_basket = dispute.entries.size % 2 == 0
   dispute.pane = 3 * dispute.hanging().pane_for(1)
   scenarios.run(main.main, autostart: false, () => {
@@ -360,5 +412,45 @@ test "adding the warning's advice to the command gives a chart that needs none" 
       result = run_command("{dispute.arguments()} {advice.trim_suffix(".")}", input: dispute.csv())
       expect result.exit_code == 0 and readings.read(result.stdout).warning == ""
     }
+  })
+}
+
+table UnitName | text: Str {
+  dollars      | "$"
+  yen          | "¥"
+  short        | "h"
+  spaced       | "m² a day"
+  longest      | "hours every weekend."
+}
+
+test "the printed chart is true in any unit" (
+  seed: Seed,
+  unit: UnitName,
+  has_basket: Bool,
+  count: PaneCount?,
+) with scenarios {
+  var dispute = Dispute { ..seed.dispute(), unit: unit.text }
+  dispute.entries[0].is_in_basket = has_basket and dispute.entries.size > 1
+  if count is some(panes) { dispute.pane = dispute.hanging().pane_for(panes) }
+  expect_true_chart(dispute)
+}
+
+test "the printed chart is true to the longest amounts, in a unit of any width" with scenarios {
+  long = 333_333_333_333_333_333
+  figures: List<(Int, Int)> = each(
+    [(long, long - 1), (1, 2)],
+    [(0, 0), (long, 0)],
+    [(0, 0), (long, 0), (long, long), (0, long)],
+  )
+
+  var entries = entries_of(figures, 1)
+  entries[0].is_in_basket = true
+  unit = "h".repeat(each(1..=20))
+  expect_true_chart(Dispute {
+    entries,
+    unit,
+    pane: long,
+    width: 60,
+    is_ann_first: each(true, false),
   })
 }

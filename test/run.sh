@@ -31,3 +31,7 @@ test "$(sed '1,/In the basket/d' chart | grep -c 'no[0-9]')" -eq 5000
 awk 'BEGIN { print "Sheets,Ann,Bob"; for (i = 0; i < 500; i++) print "no" i ",2000,1000" }' > sheets.csv
 timeout 30 "$PROGRAM" sheets.csv --pane 1 > chart
 test "$(grep -oF '╳' chart | wc -l)" -eq 1000002
+
+# With the widest unit, it's on both figures of all 10,000 items, the three totals and the pane.
+timeout 30 "$PROGRAM" many.csv --unit 'hours every weekend.' --basket no7 > chart
+test "$(grep -oF ' hours every weekend.' chart | wc -l)" -eq 20004
