@@ -80,6 +80,14 @@ pub proof fn swapping_mirrors_the_chart(quarrel: Quarrel, max_width: Width, view
   mirrors.twice_is_the_original()
 }
 
+pub proof fn a_unit_changes_no_panes(quarrel: Quarrel, max_width: Width, view: View) {
+  claim if draw(quarrel, max_width, view) returns chart {
+    if draw(quarrel, max_width, View { ..view, unit: :unitless }) returns plain {
+      every glass: Glass { chart.panes(glass) == plain.panes(glass) }
+    }
+  }
+}
+
 // The shutters go by the whole quarrel, whatever is in the basket.
 fn opening_for(quarrel: Quarrel) -> agreement.Opening {
   claim is_honest(result, quarrel)

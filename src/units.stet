@@ -9,6 +9,8 @@ pub type Unit = unitless | currency(symbol: Text) | other(name: Text)
 
 // Takes text that has been tidied. Returns none if it has no width, or too much.
 pub fn parse(text: Str) -> Unit? {
+  claim (result is not none) == (1 <= unicode.display_width(text) <= 20)
+
   if not 1 <= unicode.display_width(text) <= max_width { return none }
 
   if text is "$" | "£" | "€" | "¥" { :currency(text) } else { :other(text) }
