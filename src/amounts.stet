@@ -8,6 +8,8 @@ pub const max_amount = 1_000_000_000_000_000_000
 // An amount of whatever the quarrel is about, in millionths, so that sums are exact.
 pub type Amount = Int where 0 <= it <= max_amount
 
+pub const one = 1_000_000
+
 pub fn parse(text: Str) -> Amount? { Amount.of((try Millionths.read(text)).units) }
 
 pub fn format(amount: Amount) -> Text { Millionths.units(amount).text().without_trailing_zeros() }
