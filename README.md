@@ -41,13 +41,28 @@ work together, and with the others.
   the whole quarrel, and a second verdict leaves the basket out. A label that matches nothing is
   refused, and so is leaving nothing hanging.
 
+## Saying what the figures are in
+
+`--unit TEXT` writes the chart's amounts with their unit: both figures of every item, on the line or in
+the basket, the three totals, and what a pane is worth. It works with all the other options.
+
+- `$`, `£`, `€` or `¥` goes directly before the number, and a number with one decimal gets a second:
+  `£12.50`, but `£12` and `£0.125`. See [test/pounds.out](test/pounds.out).
+- Any other text follows the number after a space, and is never made singular or plural: `12.5 h`. See
+  [test/hours.out](test/hours.out).
+- Either way, commas group the digits before the point in threes: `£420,000`.
+
+Spaces in the text are tidied as in a label, and it's refused unless it's then 1 to 20 columns wide. The
+input, `--pane`, the warning's advice and error messages all keep to plain numbers. If a long unit
+leaves the amounts too little room, the chart widens to fit them.
+
 ## How sure it is
 
 The proofs start from a quarrel that has been read. For the panes and the swap, they end at the grid of
 cells that's printed. For the shutters, the totals, the basket, the verdict, the note on the scale and
 the warning, they end at the call that draws each, and that it shows on the grid is only tested. They
-hold for any chart that gets drawn, whatever the pane and the basket. That everything that's accepted
-can be drawn is only tested.
+hold for any chart that gets drawn, whatever the pane, the basket and the unit. That everything that's
+accepted can be drawn is only tested.
 
 | Rule | Proved | Only tested |
 |-|-|-|
@@ -60,6 +75,7 @@ can be drawn is only tested.
 | Verdict | It's worked out from the whole quarrel's exact totals. It says that they agree on all of it, or on none of it, only if that's so. A percentage is rounded down. | Its words for less than 1%, and for all zeros. The second verdict, which leaves out the basket. |
 | Basket | Each item goes either to the wash or to the basket's list, exactly once, by its label. | How the list is written, and its order. |
 | Warning | There's one just when a hanging color is above zero and gets no pane, and it's given the count of those items. Its advice is the largest round amount that `--pane` allows and that loses no color. It has none only if there's no such amount. | Its words. |
+| Unit | An amount that's written with a unit is exactly the same number without that unit and its commas. The grid has as many panes of each color as with no unit, and the shutters and the first verdict go by the figures alone. Tidied text is a unit just when it's 1 to 20 columns wide. | That each amount on the chart is written that way. Which side the unit is on, its color, where the commas go and how many decimals there are. That the chart widens enough, and that the command stops at a bad unit. |
 | Refusals | The check of the options passes just when every basket label matches an item, something hangs, and no hanging figure is over 2000 times the pane. | That the command stops if it fails. Which label or amount the message names. |
 | Color | Every shade of ruby, violet or blue has a palette code of that color, and no scenery does. A pane is set in a shade of its own glass. | That each cell gets its own color's code on the terminal. |
 
