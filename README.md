@@ -58,30 +58,34 @@ leaves the amounts too little room, the chart widens to fit them.
 
 ## How sure it is
 
-The proofs start from a quarrel that has been read. For the panes and the swap, they end at the grid of
-cells that's printed. For the shutters, the totals, the basket, the verdict, the note on the scale and
-the warning, they end at the call that draws each, and that it shows on the grid is only tested. They
-hold for any chart that gets drawn, whatever the pane, the basket and the unit. That everything that's
-accepted can be drawn is only tested.
+The proofs hold for any chart that gets drawn, whatever the pane, the basket and the unit. They start
+once the input and the options have been read, and go no further than the grid of cells that's printed.
+For every rule below, these are only tested:
+
+- Reading the input and the options, wrapping labels in full, and printing the grid.
+- That everything that's accepted can be drawn.
+- That the shutters, totals, basket, verdict, note on the scale and warning show up as they should.
+  What's proved is that the code which draws each is given the right values.
+- How a number with no unit is written, which includes the warning's advice.
 
 | Rule | Proved | Only tested |
 |-|-|-|
-| Scale | It's the pane that was asked for, or else the smallest round amount that fits every hanging figure in 100 panes. It's the one that the note is given. | How the number is written, and whether the note says that it rounded. |
+| Scale | A pane is worth what `--pane` asked for, or else the smallest round amount that fits every hanging figure in 100 panes. The note on the scale has that amount. | Whether the note says that it rounded. |
 | Area | Violet is the lower figure, and ruby or blue is the difference. Each is measured to the nearest pane, and the wash on the grid has just that many panes of each color in all. | That each garment on the grid has its own item's panes, with that item's label and figures under it. Its shape. |
-| Bar | It adds as many panes of each color to the grid as the wash has. The totals are the exact sums of the hanging figures. | The bar's shape, and how the totals are written under it. |
+| Bar | It adds as many panes of each color to the grid as the wash has. Each total is the exact sum of that color's hanging amounts, so it can differ from the bar's rounded panes. | The bar's shape, and that each total is over the right name. |
 | Place | The lines hold as many items as there are to hang. Each is given a place on the side of its higher figure, or in the middle for a tie. Along a line, a wider gap gets a place farther from the middle. No two places overlap. | That an item is on the first line with room, is drawn at its place, and fits in it. |
 | Swap | The swapped quarrel's grid is the original's with each row reversed, and ruby and blue exchanged. | That lopsided characters, such as `<` and `╭`, are turned around. |
-| Shutters | The houses are given the setting for the whole quarrel's exact totals. It never drops as the shared part grows. It's shut only if nothing is shared, and wide open only if everything is. In between, it goes up a step for each seventh that's shared. | How each setting is drawn. |
+| Shutters | They go by the whole quarrel's exact totals, and a larger share of violet never closes them. They're shut only if nothing is shared, and wide open only if everything is. In between, they open a step for each seventh that's shared. | How each step is drawn. |
 | Verdict | It's worked out from the whole quarrel's exact totals. It says that they agree on all of it, or on none of it, only if that's so. A percentage is rounded down. | Its words for less than 1%, and for all zeros. The second verdict, which leaves out the basket. |
 | Basket | Each item goes either to the wash or to the basket's list, exactly once, by its label. | How the list is written, and its order. |
-| Warning | There's one just when a hanging color is above zero and gets no pane, and it's given the count of those items. Its advice is the largest round amount that `--pane` allows and that loses no color. It has none only if there's no such amount. | Its words. |
-| Unit | An amount that's written with a unit is exactly the same number without that unit and its commas. The grid has as many panes of each color as with no unit, and the shutters and the first verdict go by the figures alone. Tidied text is a unit just when it's 1 to 20 columns wide. | That each amount on the chart is written that way. Which side the unit is on, its color, where the commas go and how many decimals there are. That the chart widens enough, and that the command stops at a bad unit. |
+| Warning | There's one just when a hanging item has a color that's above zero and gets no pane, and it counts those items. It advises the largest round amount that `--pane` allows and that loses no color, if there is one. | Its words, and that the count and the advice appear in them. |
+| Unit | Take the unit and the commas off a written amount, and it's exactly the same number. The grid has as many panes of each color as with no unit, and the shutters and the first verdict go by the figures alone. A unit is accepted just when it's 1 to 20 columns wide. | That the unit is the text that you gave, with its spaces tidied, and that each amount on the chart has it. Which side the unit is on, its color, where the commas go and how many decimals there are. That the chart widens enough, and that the command stops at a bad unit. |
 | Refusals | The check of the options passes just when every basket label matches an item, something hangs, and no hanging figure is over 2000 times the pane. | That the command stops if it fails. Which label or amount the message names. |
 | Color | Every shade of ruby, violet or blue has a palette code of that color, and no scenery does. A pane is set in a shade of its own glass. | That each cell gets its own color's code on the terminal. |
 
-Reading the input, the options, wrapping labels in full and printing are only tested. Two test files
-run the real command and read back what it printed: [src/rules.tests](src/rules.tests) compares the
-chart with a slow model of the rules, and [src/colors.tests](src/colors.tests) follows its escape codes.
+Two test files run the real command and read back what it printed: [src/rules.tests](src/rules.tests)
+compares the chart with a slow model of the rules, and [src/colors.tests](src/colors.tests) follows its
+escape codes.
 
 Checked at run time, on every chart: nothing is drawn outside the grid, or over a pane or a label. The
 program would stop with a panic first. The proof of the pane counts relies on that check.
