@@ -260,3 +260,22 @@ test "the input, the errors and the warning's advice have no unit" with scenario
 test "the help describes --unit" with scenarios {
   with_tool(() => { expect run_command("--help").stdout.contains("--unit TEXT") })
 }
+
+fn mistake(message: Str) -> CommandResult { CommandResult { ..refusal(message), exit_code: 1 } }
+
+test "a quote that swallows an item is refused, at the line where its row begins" with scenarios {
+  rows = each("\",300,40\n\",50,50\n", "\"Sofa,300,40\nLamp,5,5\nTV 32\",50,50\n")
+  input = "Estate,Ann,Bob\nChair,10,10\n{rows}".replace(",", each(",", "\t"))
+  with_tool(() => {
+    expect run_command("", input: input) == mistake("line 3: a quote runs on past this line")
+  })
+}
+
+const landing_chart: Str = embed "../test/landing.out"
+
+test "what only looks like a slip is still drawn" with scenarios {
+  with_tool(() => {
+    input = "The landing,4A,4B\n\"Pots,\npans\",30,25\nTotal repaint,4,10\n"
+    expect run_command("", input: input) == CommandResult { stdout: landing_chart }
+  })
+}
