@@ -117,3 +117,60 @@ expect parse("Chores,Ann,Bob\n\u{200b},1,2") fails Problem.no_label(2)
 expect parse("Chores,Ann,Bob\nCat,1,-2") fails Problem.bad_figure(2, "-2")
 expect parse("Chores,Ann,Bob\n\"Cat,1,2") fails Problem.bad_csv(_)
 expect parse("Chores,Ann,Bob\nCat,1e12,0\nDog,0,1") fails Problem.total_too_large
+
+// A quote that someone typed into a cell, with no thought of CSV.
+type Stray = ditto | opening | inch_mark
+
+fn Stray.in_cell(self, cell: Str) -> Text {
+  match self {
+    :ditto => "\""
+    :opening => "\"{cell}"
+    :inch_mark => "{cell}\""
+  }
+}
+
+test "wherever two quotes stray, each line is still an item, or the input is refused" {
+  var lines = List<List<Text>>()
+  lines.push(["Estate", "Ann", "Bob"])
+  lines.grow_by(3, ["Chair", "30", "4"])
+  first = each(0..11)
+  for at in [first, each(first + 1..12)] {
+    lines[at / 3][at % 3] = each(Stray.all).in_cell(lines[at / 3][at % 3])
+  }
+
+  separator = "{Char(each(Divider.all).character)}"
+  input = lines.map(cells => cells.join(separator)).join(each("\n", "\r\n"))
+  quarrel = parse(input) catch _ { return }
+  expect quarrel.items.map(item => (item.left, item.right)) == List.filled(3, (30 * one, 4 * one))
+}
+
+// What a quoted cell may have in it.
+table Piece | text: Str {
+  word      | "Cat"
+  comma     | ","
+  semicolon | ";"
+  tab       | "\t"
+  bar       | "|"
+  lf        | "\n"
+  cr        | "\r"
+}
+
+fn complaint(input: Str) -> Text? {
+  _ = parse(input) catch problem { return problem.message() }
+  none
+}
+
+test "a quoted label is refused just when it has a line break and two of the file's separators" (
+  sheet: Sheet,
+  pieces: List<Piece>,
+) {
+  label = "Dog" + pieces.map(piece => piece.text).join("")
+  input = sheet.text() + sheet.line([label, "1", "2"])
+  separators = label.bytes.count(c => c == sheet.divider.character)
+  if separators >= 2 and (pieces.has(:lf) or pieces.has(:cr)) {
+    expect complaint(input)
+      == "line {sheet.text().lines().size + 1}: a quote runs on past this line"
+  } else {
+    expect parse(input).items.last()?.label == label.words().list().join(" ")
+  }
+}
