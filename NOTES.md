@@ -22,6 +22,7 @@
 9. A unit changes only how an amount is written. Take away the unit and the commas, and it's exactly
    the same number.
 10. The panes of each color, the shutters and the verdicts are the same with any unit as with none.
+11. A quote never turns one item's line into part of another cell without a refusal.
 
 ## Other rules
 - Agreement is the sum of the lower figures over the sum of the higher ones. The shutters and the
@@ -49,6 +50,7 @@
 - `--basket` and `--unit` take the next argument, even if it begins with a dash.
 - Labels wrap at 12 columns, and a word is only broken past 21. Control characters show as U+FFFD.
 - The separator is whichever one comes between two figures, so the words may have the others in them.
+- In a quoted cell, a lone CR counts as a line break, as LF and CR LF do.
 - The two names have to differ, and can't both be numbers, since that's likely a forgotten heading.
 - The higher figures may add up to a trillion at most, basket included, so that the sums stay exact.
 - Only the first mistake is reported, in this order: a malformed option, such as `--pane 0`; the input;

@@ -24,6 +24,16 @@ is the sample in textures. It exits with 1 for a mistake in the input, and with 
 one that doesn't suit the input, or a file that can't be read. If the chart can't be written, as on a
 full disk, it exits with 101.
 
+## Slips in the input
+
+Some slips would give a false verdict, so they're refused as mistakes in the input, with no chart. These
+rules can't catch every slip.
+
+- **A quote that runs on.** Two ditto marks (`"`), or a stray quote and an inch mark further down, make
+  one cell of all that's between them. So a quoted cell is refused if it has both a line break and two or
+  more of the file's separators. With fewer it's an ordinary cell, so `"Pots,` and then `pans",30,25` are
+  one item, and a ditto line that lacks a figure can still be swallowed.
+
 ## Seeing the small things
 
 One large item can flatten the rest. When a hanging item has a color that's above zero but gets no

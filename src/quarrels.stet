@@ -41,6 +41,7 @@ pub fn Quarrel.totals(self) -> Split {
 pub type Problem =
   | not_utf8
   | bad_csv(csv.ParseError)
+  | quote_runs_on(line: Int)
   | wrong_cell_count(line: Int, count: Int)
   | no_names
   | same_names
@@ -53,6 +54,7 @@ pub fn Problem.message(self) -> Text {
   match self {
     :not_utf8 => "the input isn't UTF-8"
     :bad_csv(error) => "line {error.line}: {error.kind.message()}"
+    :quote_runs_on(line) => "line {line}: a quote runs on past this line"
     :wrong_cell_count(line, count) =>
       "line {line}: expected 3 cells, a label and one for each neighbor, but found {count}"
     :no_names => "the first line has to name the quarrel and both neighbors, as in Chores,Ann,Bob"
@@ -84,7 +86,7 @@ pub fn parse(input: [u8]) -> Quarrel {
   Quarrel { title, left, right, items }
 }
 
-type Row { line: Int, cells: List<Text> }
+type Row { line: Int, cells: List<Text>, has_run_on_quote: Bool }
 
 // Words can have any separator in them, but only the real one comes between two figures. If there
 // are no such figures, the text will be refused, and a guess is enough to say why.
@@ -103,12 +105,27 @@ fn read_rows(text: Str, separator: csv.Separator) -> List<Row> {
   leniency = csv.Leniency { quotes: :allow_bare, trim_around_quotes: true }
   strict = csv.repair(text, separator, leniency)
   var reader = csv.reader(strict, separator), rows = List<Row>()
-  while reader.next() {
-    cells = reader.row.map(cell => printable(cell))
-    if cells.any(cell => not cell.is_empty()) { rows.push(Row { line: reader.line, cells }) }
-  }
+  loop {
+    has_row = reader.next() catch error {
+      // The earlier quote is the one to report, as with the first of three ditto marks.
+      if rows.any(row => row.has_run_on_quote) { return rows }
+      fail error
+    }
 
-  rows
+    if not has_row { return rows }
+
+    cells = reader.row.map(cell => printable(cell))
+    has_run_on_quote = reader.row.any(cell => runs_on(cell, separator))
+    if has_run_on_quote or cells.any(cell => not cell.is_empty()) {
+      rows.push(Row { line: reader.line, cells, has_run_on_quote })
+    }
+  }
+}
+
+// True if the cell may have swallowed an item's line. Pass it before it's made printable, which
+// turns tabs and line breaks into spaces.
+fn runs_on(cell: Str, separator: csv.Separator) -> Bool {
+  (cell.has('\n') or cell.has('\r')) and cell.bytes.count(c => c == separator) >= 2
 }
 
 fn Row.has_two_figures(self) -> Bool {
@@ -116,6 +133,7 @@ fn Row.has_two_figures(self) -> Bool {
 }
 
 fn Row.three_cells(self) -> (Text, Text, Text) {
+  if @has_run_on_quote { fail Problem.quote_runs_on(@line) }
   [label, left, right] = @cells else fail Problem.wrong_cell_count(@line, @cells.size)
   (label, left, right)
 }

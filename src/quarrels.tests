@@ -174,3 +174,11 @@ test "a quoted label is refused just when it has a line break and two of the fil
     expect parse(input).items.last()?.label == label.words().list().join(" ")
   }
 }
+
+const dittos = "\",300,40\n\",50,50\n"
+
+expect parse("Estate,Ann,\"Bob\nChair,1,2\"\nCat,1,2") fails Problem.quote_runs_on(1)
+expect parse(",Ann,Bob\n\"Big\nchair\",\",1\nCat,\",2") fails Problem.quote_runs_on(2)
+expect parse("Estate\tAnn\tBob\nCat\t1\t2\n\"\t\t\n\"\t\t") fails Problem.quote_runs_on(3)
+expect parse(",Ann,Bob\n{dittos}\",1,2") fails Problem.quote_runs_on(2)
+expect parse(",Ann,Bob\nCat,1,x\n{dittos}") fails Problem.bad_figure(2, "x")
