@@ -279,3 +279,11 @@ test "what only looks like a slip is still drawn" with scenarios {
     expect run_command("", input: input) == CommandResult { stdout: landing_chart }
   })
 }
+
+test "a forgotten heading is refused, though the first item's figures aren't plain" with scenarios {
+  first = each("House,\"420,000\",\"380,000\"", "Dishes,$30,$25", "Dishes,30,?", "Dishes,$30,?")
+  with_tool(() => {
+    expect run_command("", input: "{first}\nPiano,900,700\n")
+      == mistake("the first line has to name the quarrel and both neighbors, as in Chores,Ann,Bob")
+  })
+}
