@@ -182,3 +182,52 @@ expect parse(",Ann,Bob\n\"Big\nchair\",\",1\nCat,\",2") fails Problem.quote_runs
 expect parse("Estate\tAnn\tBob\nCat\t1\t2\n\"\t\t\n\"\t\t") fails Problem.quote_runs_on(3)
 expect parse(",Ann,Bob\n{dittos}\",1,2") fails Problem.quote_runs_on(2)
 expect parse(",Ann,Bob\nCat,1,x\n{dittos}") fails Problem.bad_figure(2, "x")
+
+// What a name, or a figure that's been taken for one, may have in it.
+table Sign     | text: Str | is_letter: Bool | is_digit: Bool {
+  latin        | "A"       | true            | false
+  cyrillic     | "я"       | true            | false
+  han          | "王"      | true            | false
+  zero         | "0"       | false           | true
+  nine         | "9"       | false           | true
+  arabic_digit | "٣"       | false           | false
+  comma        | ","       | false           | false
+  point        | "."       | false           | false
+  euro         | "€"       | false           | false
+  query        | "?"       | false           | false
+  emoji        | "🐈"      | false           | false
+}
+
+type Signs = List<Sign> where 1 <= it.size <= 3
+
+test "a heading is taken for an item just when its names have a digit and no letter" (
+  sheet: Sheet,
+  first: Signs,
+  second: Signs,
+) {
+  left = first.map(sign => sign.text).join("")
+  right = second.map(sign => sign.text).join("")
+  input = sheet.line(["House", left, right]) + sheet.line(["Piano", "900", "700"])
+  signs = first + second
+  if signs.any(sign => sign.is_digit) and not signs.any(sign => sign.is_letter) {
+    expect parse(input) fails Problem.no_names
+  } else if left == right {
+    expect parse(input) fails Problem.same_names
+  } else {
+    quarrel = parse(input)
+    expect (quarrel.left, quarrel.right) == (left, right)
+  }
+}
+
+test "with no heading, the first item isn't lost, however its figures are dressed" {
+  dresses = ["#", "$#", "# €", "#%", "#,000", "1 #,5", "(#)", "~#", "#-50", "1:#"]
+  known = each(dresses).replace("#", "30")
+  other = each(dresses[..] + ["?", "-", ""]).replace("#", each("25", "30"))
+  figures = each("{known}\t{other}", "{other}\t{known}")
+  expect parse("Dishes\t{figures}\nBins\t3\t4") fails Problem.no_names
+}
+
+// Two numbers aren't names, even if they're written with letters.
+expect parse("Dishes,{each("1e3,2E3", "30,2e1")}\nCat,1,2") fails Problem.no_names
+
+expect parse("Dishes,30h,25h\nCat,1,2").left == "30h"
