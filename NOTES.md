@@ -1,6 +1,8 @@
 # Notes
 
 ## Open questions
+- Are two keycap emoji, such as 1️⃣ and 2️⃣, names? Two emoji are meant to be, but each of these is a digit
+  with a frame around it, and a digit with no letter means a forgotten heading. Here they're refused.
 - What should happen when a unit makes a total, or a row of figures in the basket, too wide for its
   place? Here the chart widens just enough, as it does for long figures on the line, so it can be wider
   than the terminal. The alternative is to move the totals or to put the unit on a row of its own.
@@ -51,7 +53,7 @@
 - Labels wrap at 12 columns, and a word is only broken past 21. Control characters show as U+FFFD.
 - The separator is whichever one comes between two figures, so the words may have the others in them.
 - In a quoted cell, a lone CR counts as a line break, as LF and CR LF do.
-- The two names have to differ, and can't both be numbers, since that's likely a forgotten heading.
+- The two names have to differ. Two numbers such as `1e3` are a forgotten heading, in spite of the letter.
 - The higher figures may add up to a trillion at most, basket included, so that the sums stay exact.
 - Only the first mistake is reported, in this order: a malformed option, such as `--pane 0`; the input;
   the first basket label that matches nothing; nothing left hanging; a pane that's too small.

@@ -33,6 +33,10 @@ rules can't catch every slip.
   one cell of all that's between them. So a quoted cell is refused if it has both a line break and two or
   more of the file's separators. With fewer it's an ordinary cell, so `"Pots,` and then `pans",30,25` are
   one item, and a ditto line that lacks a figure can still be swallowed.
+- **A forgotten heading.** The first item would be taken for the names. So the first line is refused if
+  both names are numbers, or if neither has a letter, of any script, and at least one has a digit from 0
+  to 9, as in `Dishes,$30,?`. `4A,4B`, `2026,Bob` and `🐈,🐕` are names. But `Dishes,30h,25h` still passes
+  as a heading, and that item is lost.
 
 ## Seeing the small things
 

@@ -73,10 +73,10 @@ pub fn parse(input: [u8]) -> Quarrel {
   rows = read_rows(text, find_separator(text)) catch e { fail Problem.bad_csv(e) }
   heading = rows.first() else fail Problem.no_names
   (title, left, right) = heading.three_cells()
+  if look_like_figures(left, right) or is_invisible(left) or is_invisible(right) {
+    fail Problem.no_names
+  }
 
-  // Two numbers are an item whose heading was forgotten, and it mustn't vanish from the chart.
-  is_item = left.to_float() is not none and right.to_float() is not none
-  if is_item or is_invisible(left) or is_invisible(right) { fail Problem.no_names }
   if left == right { fail Problem.same_names }
 
   items = rows[1..].map(row => row.item())
@@ -84,6 +84,15 @@ pub fn parse(input: [u8]) -> Quarrel {
   if amounts.add_up(items.map(item => item.split())) is none { fail Problem.total_too_large }
 
   Quarrel { title, left, right, items }
+}
+
+// Such names belong to an item whose heading was forgotten, and it mustn't vanish from the chart.
+fn look_like_figures(left: Str, right: Str) -> Bool {
+  // A number can have a letter in it, as 1e3 does.
+  if left.to_float() is not none and right.to_float() is not none { return true }
+
+  characters = (left + right).char_list()
+  characters.any(c => c is '0'..='9') and not characters.any(c => unicode.is_letter(c))
 }
 
 type Row { line: Int, cells: List<Text>, has_run_on_quote: Bool }
