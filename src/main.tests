@@ -287,3 +287,12 @@ test "a forgotten heading is refused, though the first item's figures aren't pla
       == mistake("the first line has to name the quarrel and both neighbors, as in Chores,Ann,Bob")
   })
 }
+
+test "a spreadsheet's total row is refused, even from the basket" with scenarios {
+  label = each("Total", "TOTAL")
+  input = "Chores,Ann,Bob\nDishes,30,0\nBins,0,30\n{label},30,30\n"
+  with_tool(() => {
+    expect run_command(each("", "--basket {label}"), input: input)
+      == mistake("line 4: '{label}' looks like a sum of other items: remove or rename it")
+  })
+}
