@@ -81,11 +81,13 @@ fn Sheet.line(self, cells: [Text]) -> Text {
   writer.take_text() + if @has_blank_lines { " \n" } else { "" }
 }
 
-fn Sheet.text(self) -> Text {
+fn Sheet.rows(self) -> List<Text> {
   quarrel = @quarrel()
   rows = quarrel.items.map(item => @line([item.label, "{item.left / one}", "{item.right / one}"]))
-  @line([quarrel.title, quarrel.left, quarrel.right]) + rows.join("")
+  [@line([quarrel.title, quarrel.left, quarrel.right])] + rows
 }
+
+fn Sheet.text(self) -> Text { @rows().join("") }
 
 test "any quarrel reads back, whichever separator it's written with" (sheet: Sheet) {
   expect parse(sheet.text()) == sheet.quarrel()
@@ -231,3 +233,44 @@ test "with no heading, the first item isn't lost, however its figures are dresse
 expect parse("Dishes,{each("1e3,2E3", "30,2e1")}\nCat,1,2") fails Problem.no_names
 
 expect parse("Dishes,30h,25h\nCat,1,2").left == "30h"
+
+table TotalName | text: Str {
+  total         | "total"
+  totals        | "totals"
+  subtotal      | "subtotal"
+  grand_total   | "grand total"
+}
+
+// A row for a total, which needn't be the right sum.
+type TotalRow { name: TotalName, capitals: [Bool; 11], left: u8, right: u8 }
+
+fn TotalRow.label(self) -> Text {
+  var label = ""
+  for at, c in @name.text.char_list() {
+    label.push_char(if @capitals[at] { unicode.upper_char(c) } else { c })
+  }
+
+  label
+}
+
+test "a total is refused at its own line, whatever its capitals, its figures and its place" (
+  sheet: Sheet,
+  total: TotalRow,
+  place: u8,
+) {
+  var rows = sheet.rows()
+  at = 1 + Int(place) % rows.size
+  rows.insert(at, sheet.line([total.label(), "{total.left}", "{total.right}"]))
+  line = rows[..at].join("").lines().size + 1
+  expect complaint(rows.join(""))
+    == "line {line}: '{total.label()}' looks like a sum of other items: remove or rename it"
+}
+
+test "a total that's the only item hangs" (total: TotalRow) {
+  expect label_of(total.label()) == total.label()
+}
+
+test "a label that has more to it than a total's name is ordinary" (sheet: Sheet, total: TotalRow) {
+  label = each("# repaint", "The #", "#ly", "#:").replace("#", total.label())
+  expect parse(sheet.text() + sheet.line([label, "1", "2"])).items.last()?.label == label
+}
