@@ -37,6 +37,11 @@ rules can't catch every slip.
   both names are numbers, or if neither has a letter, of any script, and at least one has a digit from 0
   to 9, as in `Dishes,$30,?`. `4A,4B`, `2026,Bob` and `🐈,🐕` are names. But `Dishes,30h,25h` still passes
   as a heading, and that item is lost.
+- **A total row.** It would count the items twice, and invent agreement. So an item is refused if its whole
+  label is "Total", "Totals", "Subtotal" or "Grand total", in any mix of capitals, unless it's the only
+  item. Its figures, its place and `--basket` make no difference. "Total repaint" is an ordinary label, and
+  a total under another label, such as "Sum" or "Total:", still hangs.
+- **A point between thousands** isn't caught. A point is always a decimal point, so `420.000` is 420.
 
 ## Seeing the small things
 

@@ -46,6 +46,7 @@ pub type Problem =
   | no_names
   | same_names
   | no_label(line: Int)
+  | total_row(line: Int, label: Text)
   | bad_figure(line: Int, cell: Text)
   | no_items
   | total_too_large
@@ -60,6 +61,8 @@ pub fn Problem.message(self) -> Text {
     :no_names => "the first line has to name the quarrel and both neighbors, as in Chores,Ann,Bob"
     :same_names => "the two neighbors need different names"
     :no_label(line) => "line {line}: the item needs a label"
+    :total_row(line, label) =>
+      "line {line}: '{label}' looks like a sum of other items: remove or rename it"
     :bad_figure(line, cell) =>
       "line {line}: '{cell}' isn't a plain number from 0 to a trillion, with at most 6 decimals"
     :no_items => "there's nothing to hang: add a line such as Dishes,30,25"
@@ -79,7 +82,7 @@ pub fn parse(input: [u8]) -> Quarrel {
 
   if left == right { fail Problem.same_names }
 
-  items = rows[1..].map(row => row.item())
+  items = rows[1..].map(row => row.item(is_alone: rows.size == 2))
   if items.is_empty() { fail Problem.no_items }
   if amounts.add_up(items.map(item => item.split())) is none { fail Problem.total_too_large }
 
@@ -147,10 +150,16 @@ fn Row.three_cells(self) -> (Text, Text, Text) {
   (label, left, right)
 }
 
-fn Row.item(self) -> Item {
+fn Row.item(self, is_alone: Bool) -> Item {
   (label, left, right) = @three_cells()
   if is_invisible(label) { fail Problem.no_label(@line) }
+  if is_total(label) and not is_alone { fail Problem.total_row(@line, label) }
   Item { label, left: @figure(left), right: @figure(right) }
+}
+
+// A spreadsheet's total would count the items again, and as shared wherever their gaps cancel out.
+fn is_total(label: Str) -> Bool {
+  label.lower_ascii() is "total" | "totals" | "subtotal" | "grand total"
 }
 
 fn Row.figure(self, cell: Str) -> Amount {

@@ -274,3 +274,15 @@ test "a label that has more to it than a total's name is ordinary" (sheet: Sheet
   label = each("# repaint", "The #", "#ly", "#:").replace("#", total.label())
   expect parse(sheet.text() + sheet.line([label, "1", "2"])).items.last()?.label == label
 }
+
+expect parse(",Ann,Bob\nCat,1,2\n Grand  Total ,1,2") fails Problem.total_row(3, "Grand Total")
+
+expect parse(",Ann,Bob\nCat,1,2\nTotal,{each("1e12,1e12", "$1,$2", ",")}") fails Problem.total_row(
+  3,
+  _,
+)
+
+expect parse(",Ann,Bob\nSubtotal,1,2\nTotal,1,2") fails Problem.total_row(2, _)
+expect parse(",Ann,Bob\nCat,1,x\nTotal,1,2") fails Problem.bad_figure(2, "x")
+expect parse("Total,Ann,Bob\n\nTotal,1,2\n,,\n").items.size == 1
+expect parse("Estate;Ann;Bob\nHouse;420.000;380.000").items[0].left == 420 * one
