@@ -296,3 +296,30 @@ test "a spreadsheet's total row is refused, even from the basket" with scenarios
       == mistake("line 4: '{label}' looks like a sum of other items: remove or rename it")
   })
 }
+
+test "a tie whose figures fit the rope doesn't widen the chart" with scenarios {
+  (arguments, width) =
+    each(("--unit 'pounds sterling' --width 80", 79), ("--unit euros --width 60", 59))
+
+  with_tool(() => {
+    result = run_command(arguments, input: "Estate,Ann,Bob\nHouse,420000,420000\nPiano,900,700\n")
+    rows = result.stdout.lines()
+    expect rows.map(row => row.char_count()).max() == width
+
+    piano = rows.first_where(row => row.contains("Piano")) else panic("the piano hangs")
+    expect piano.cut_text("ano").0.char_count() < width / 2
+  })
+}
+
+const house_chart: Str = embed "../test/house.out"
+const farm_chart: Str = embed "../test/farm.out"
+
+test "a tie's figures may take the whole rope, and then widen it by just enough" with scenarios {
+  with_tool(() => {
+    house = "Estate,Ann,Bob\nHouse,420000,420000\n"
+    expect run_command("--unit 'pounds sterling' --width 80", input: house)
+      == CommandResult { stdout: house_chart }
+    expect run_command("--unit euros --width 60", input: "Estate,Ann,Bob\nFarm,4200000,4200000\n")
+      == CommandResult { stdout: farm_chart }
+  })
+}
