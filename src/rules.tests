@@ -255,18 +255,22 @@ fn Dispute.widest_figures(self) -> Int {
   @entries.map(entry => @figures(entry).char_count()).max() else 0
 }
 
-// The walls and fittings take 28 columns, and an item has to be able to hang 3 from the middle.
-fn expect_asked_width(dispute: Dispute, chart: Reading) {
-  odd_width = dispute.width - Int(dispute.width % 2 == 0)
-  hanging = dispute.hanging()
-  widest = hanging.widest_figures()
-  var width = max(odd_width, 35 + widest - widest % 2)
+// The walls and fittings take 28 columns, and the rest is rope. A tie may take all of it, but it
+// takes 6 more to hang 3 from the middle.
+fn Dispute.has_room(self, width: Int) -> Bool {
+  hanging = @hanging()
+  is_on_rope = hanging.entries.all(entry => {
+    @figures(entry).char_count() <= width - if entry.left == entry.right { 28 } else { 34 }
+  })
 
   // Only a unit can make the basket or the totals need more than that.
-  if dispute.unit is not none {
-    while width < dispute.widest_figures() or hanging.totals_row(width) is none { width += 2 }
-  }
+  is_on_rope
+    and (@unit is none or (@widest_figures() <= width and hanging.totals_row(width) is not none))
+}
 
+fn expect_asked_width(dispute: Dispute, chart: Reading) {
+  var width = dispute.width - Int(dispute.width % 2 == 0)
+  while not dispute.has_room(width) { width += 2 }
   expect chart.width == width
 }
 
@@ -451,6 +455,31 @@ test "the printed chart is true to the longest amounts, in a unit of any width" 
     unit,
     pane: long,
     width: 60,
+    is_ann_first: each(true, false),
+  })
+}
+
+type UnitWidth = Int where 1 <= it <= 20
+type Digits = Int where 0 <= it <= 17
+
+test "the printed chart is true to a tie of any length, among any other items" (
+  seed: Seed,
+  digits: Digits,
+  unit_width: UnitWidth,
+) with scenarios {
+  var dispute = Dispute { ..seed.dispute(), unit: "h".repeat(unit_width) }
+  agreed = 333_333_333_333_333_333 / 10.pow(digits)
+  dispute.entries.push(Entry { label: "tie", left: agreed, right: agreed })
+  expect_true_chart(dispute)
+}
+
+test "the printed chart is true as a tie's figures reach the ends of the rope, and pass them"
+    with scenarios {
+  entries = entries_of([(420_000, 420_000), (900, 700), (1, 2), (5, 5)])
+  expect_true_chart(Dispute {
+    entries,
+    unit: "h".repeat(each(1..=20)),
+    width: each(60, 80),
     is_ann_first: each(true, false),
   })
 }

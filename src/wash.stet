@@ -41,9 +41,21 @@ pub fn figures_width(item: Item, unit: Unit) -> Int {
 // The rope runs for `half_rope` columns on each side of the middle one.
 pub type Wash { hangings: List<Hanging>, half_rope: Int }
 
+// True if the item's figures stay on the rope when they're as near the middle as it may hang.
+spec fn has_room(item: Item, unit: Unit, half_rope: Int) -> Bool {
+  spec distance = if item.left == item.right { 0 } else { lines.min_distance }
+  distance + figures_width(item, unit) / 2 <= half_rope
+}
+
 // The least room that the items' figures need between the walls. Labels and garments are made to
 // fit even the narrowest chart.
 pub fn min_width(items: [Item], unit: Unit) -> Int {
+  claim result % 2 == 1
+  claim every half_rope: Size {
+    (result <= 2 * (fitting_width + half_rope) + 1)
+      == every item in items { has_room(item, unit, half_rope) }
+  }
+
   widest = items.map(item => figures_width(item, unit)).max() else 0
   2 * (fitting_width + widest / 2 + lines.min_distance) + 1
 }
