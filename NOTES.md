@@ -3,9 +3,6 @@
 ## Open questions
 - Are two keycap emoji, such as 1️⃣ and 2️⃣, names? Two emoji are meant to be, but each of these is a digit
   with a frame around it, and a digit with no letter means a forgotten heading. Here they're refused.
-- What should happen when a unit makes a total, or a row of figures in the basket, too wide for its
-  place? Here the chart widens just enough, as it does for long figures on the line, so it can be wider
-  than the terminal. The alternative is to move the totals or to put the unit on a row of its own.
 
 ## Rules that must always hold
 1. I can trust the colored area: whatever a pane is worth, it's the same on every garment and in the
@@ -25,6 +22,8 @@
    the same number.
 10. The panes of each color, the shutters and the verdicts are the same with any unit as with none.
 11. A quote never turns one item's line into part of another cell without a refusal.
+12. The chart is wider than I asked only if its amounts need the room, and every disputed item still
+    hangs to its own side.
 
 ## Other rules
 - Agreement is the sum of the lower figures over the sum of the higher ones. The shutters and the
@@ -45,8 +44,10 @@
   of even width is centered half a column off its place. Ties each need a line's middle.
 - The bar grows thicker as the wash grows, and its last column may be short.
 - The chart fills the terminal from 60 up to 120 columns, or 80 in a pipe, less one if that's even.
-  It's wider only if very long amounts need the room: the figures on the line, those in the basket, or
-  the totals, which keep at least a column between them.
+  When amounts need more room, it widens by just enough. A tie's figures may take the whole rope, and
+  any others on the line need 6 columns more. Those in the basket may take the whole chart, and the
+  totals keep at least a column between them.
+- Long figures on the line draw the other items in, but never to less than 3 columns from the middle.
 - The warning's advice has no unit or commas, so that it can be typed as it stands.
 - A unit that ends with a period doesn't end the sentence: "One pane is worth 5 hrs.."
 - `--basket` and `--unit` take the next argument, even if it begins with a dash.

@@ -73,7 +73,8 @@ the basket, the three totals, and what a pane is worth. It works with all the ot
 
 Spaces in the text are tidied as in a label, and it's refused unless it's then 1 to 20 columns wide. The
 input, `--pane`, the warning's advice and error messages all keep to plain numbers. If a long unit
-leaves the amounts too little room, the chart widens to fit them.
+leaves the amounts too little room, the chart widens by just enough to fit them. A tie's figures may take
+the whole rope before it does, as in [test/house.out](test/house.out).
 
 ## How sure it is
 
@@ -93,12 +94,13 @@ For every rule below, these are only tested:
 | Area | Violet is the lower figure, and ruby or blue is the difference. Each is measured to the nearest pane, and the wash on the grid has just that many panes of each color in all. | That each garment on the grid has its own item's panes, with that item's label and figures under it. Its shape. |
 | Bar | It adds as many panes of each color to the grid as the wash has. Each total is the exact sum of that color's hanging amounts, so it can differ from the bar's rounded panes. | The bar's shape, and that each total is over the right name. |
 | Place | The lines hold as many items as there are to hang. Each is given a place on the side of its higher figure, or in the middle for a tie. Along a line, a wider gap gets a place farther from the middle. No two places overlap. | That an item is on the first line with room, is drawn at its place, and fits in it. |
+| Width | The wash asks for the shortest rope that holds each item's figures, with a tie in the middle and anything else 3 columns to one side. | How wide the figures are. The room for the totals and the basket. That the chart is as wide as you asked, or else just as wide as these need. |
 | Swap | The swapped quarrel's grid is the original's with each row reversed, and ruby and blue exchanged. | That lopsided characters, such as `<` and `╭`, are turned around. |
 | Shutters | They go by the whole quarrel's exact totals, and a larger share of violet never closes them. They're shut only if nothing is shared, and wide open only if everything is. In between, they open a step for each seventh that's shared. | How each step is drawn. |
 | Verdict | It's worked out from the whole quarrel's exact totals. It says that they agree on all of it, or on none of it, only if that's so. A percentage is rounded down. | Its words for less than 1%, and for all zeros. The second verdict, which leaves out the basket. |
 | Basket | Each item goes either to the wash or to the basket's list, exactly once, by its label. | How the list is written, and its order. |
 | Warning | There's one just when a hanging item has a color that's above zero and gets no pane, and it counts those items. It advises the largest round amount that `--pane` allows and that loses no color, if there is one. | Its words, and that the count and the advice appear in them. |
-| Unit | Take the unit and the commas off a written amount, and it's exactly the same number. The grid has as many panes of each color as with no unit, and the shutters and the first verdict go by the figures alone. A unit is accepted just when it's 1 to 20 columns wide. | That the unit is the text that you gave, with its spaces tidied, and that each amount on the chart has it. Which side the unit is on, its color, where the commas go and how many decimals there are. That the chart widens enough, and that the command stops at a bad unit. |
+| Unit | Take the unit and the commas off a written amount, and it's exactly the same number. The grid has as many panes of each color as with no unit, and the shutters and the first verdict go by the figures alone. A unit is accepted just when it's 1 to 20 columns wide. | That the unit is the text that you gave, with its spaces tidied, and that each amount on the chart has it. Which side the unit is on, its color, where the commas go and how many decimals there are. That the command stops at a bad unit. |
 | Refusals | The check of the options passes just when every basket label matches an item, something hangs, and no hanging figure is over 2000 times the pane. | That the command stops if it fails. Which label or amount the message names. |
 | Color | Every shade of ruby, violet or blue has a palette code of that color, and no scenery does. A pane is set in a shade of its own glass. | That each cell gets its own color's code on the terminal. |
 

@@ -38,6 +38,11 @@ pub fn figures_width(item: Item, unit: Unit) -> Int {
   unit.width(item.left) + " = ".size + unit.width(item.right)
 }
 
+// Only a tie can take the whole rope, since anything else has to hang to one side.
+fn least_distance(item: Item) -> Int {
+  if item.left == item.right { 0 } else { lines.min_distance }
+}
+
 // The rope runs for `half_rope` columns on each side of the middle one.
 pub type Wash { hangings: List<Hanging>, half_rope: Int }
 
@@ -56,8 +61,8 @@ pub fn min_width(items: [Item], unit: Unit) -> Int {
       == every item in items { has_room(item, unit, half_rope) }
   }
 
-  widest = items.map(item => figures_width(item, unit)).max() else 0
-  2 * (fitting_width + widest / 2 + lines.min_distance) + 1
+  half_rope = items.map(item => least_distance(item) + figures_width(item, unit) / 2).max() else 0
+  2 * (fitting_width + half_rope) + 1
 }
 
 // The panes of that glass which the item's figures call for.
@@ -91,9 +96,7 @@ pub fn Wash.new(items: [Item], scale: Scale, unit: Unit, width: Int) -> Wash {
   hangings = items.map(item => {
     panes = scales.measure(item.split(), scale)
     label = labels.wrap(item.label, label_width, max_word_width)
-
-    // Only a tie can take the whole rope, since anything else has to hang to one side.
-    room = if item.left == item.right { rope } else { rope - 2 * lines.min_distance }
+    room = rope - 2 * least_distance(item)
     Hanging { item, unit, panes, garment: garments.sew(panes, room), label }
   })
 
@@ -114,7 +117,8 @@ fn Wash.reach(self) -> u16 {
     }
   })
 
-  u16(@half_rope - (widths.max() else 0) / 2)
+  // A tie may fill the rope, and the items on other lines still have to hang to their sides.
+  u16(max(@half_rope - (widths.max() else 0) / 2, lines.min_distance))
 }
 
 // Brings a large sheet in from `offset`, as far as it takes to stay on the rope.
