@@ -323,3 +323,12 @@ test "a tie's figures may take the whole rope, and then widen it by just enough"
       == CommandResult { stdout: farm_chart }
   })
 }
+
+const abbreviated_chart: Str = embed "../test/abbreviated.out"
+
+test "a unit's own period ends the sentence" with scenarios {
+  with_tool(() => {
+    expect run_command("--unit hrs.", input: "Chores,Ann,Bob\nDishes,300,401\n")
+      == CommandResult { stdout: abbreviated_chart }
+  })
+}
