@@ -184,7 +184,11 @@ fn draw_notes(edit picture: Picture, hanging: Quarrel, scale: Scale, unit: Unit)
 }
 
 fn scale_note(quarrel: Quarrel, scale: Scale, unit: Unit) -> Text {
-  claim result.starts_with("One pane is worth {unit.format(scale)}.")
+  // The sentence ends with one period, which may be the unit's own.
+  spec words = "One pane is worth {unit.format(scale)}"
+  spec end = words.size + Int(not words.ends_with("."))
+  claim result.starts_with(words) and result.size >= end and result.bytes[end - 1] == '.'
+  claim result.size == end or result.bytes[end] == ' '
 
   is_exact = quarrel.items.all(item => item.left % scale == 0 and item.right % scale == 0)
   rounding = if is_exact { "" } else { " Each color of a garment is rounded to whole panes." }

@@ -145,7 +145,8 @@ fn Dispute.scale_note(self) -> Text {
     min(entry.left, entry.right) % scale != 0 or (entry.left - entry.right) % scale != 0
   })
 
-  note = "One pane is worth {@written(scale)}."
+  period = if @unit?.ends_with(".") == true { "" } else { "." }
+  note = "One pane is worth {@written(scale)}{period}"
   if is_rounded { "{note} Each color of a garment is rounded to whole panes." } else { note }
 }
 
