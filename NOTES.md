@@ -49,7 +49,6 @@
   totals keep at least a column between them.
 - Long figures on the line draw the other items in, but never to less than 3 columns from the middle.
 - The warning's advice has no unit or commas, so that it can be typed as it stands.
-- A unit that ends with a period doesn't end the sentence: "One pane is worth 5 hrs.."
 - `--basket` and `--unit` take the next argument, even if it begins with a dash.
 - Labels wrap at 12 columns, and a word is only broken past 21. Control characters show as U+FFFD.
 - The separator is whichever one comes between two figures, so the words may have the others in them.

@@ -70,6 +70,7 @@ the basket, the three totals, and what a pane is worth. It works with all the ot
 - Any other text follows the number after a space, and is never made singular or plural: `12.5 h`. See
   [test/hours.out](test/hours.out).
 - Either way, commas group the digits before the point in threes: `£420,000`.
+- If the unit ends with a period, that period ends the sentence: "One pane is worth 5 hrs."
 
 Spaces in the text are tidied as in a label, and it's refused unless it's then 1 to 20 columns wide. The
 input, `--pane`, the warning's advice and error messages all keep to plain numbers. If a long unit
@@ -90,7 +91,7 @@ For every rule below, these are only tested:
 
 | Rule | Proved | Only tested |
 |-|-|-|
-| Scale | A pane is worth what `--pane` asked for, or else the smallest round amount that fits every hanging figure in 100 panes. The note on the scale has that amount. | Whether the note says that it rounded. |
+| Scale | A pane is worth what `--pane` asked for, or else the smallest round amount that fits every hanging figure in 100 panes. The note on the scale has that amount, and adds a period unless the unit ends with one. | Whether the note says that it rounded. |
 | Area | Violet is the lower figure, and ruby or blue is the difference. Each is measured to the nearest pane, and the wash on the grid has just that many panes of each color in all. | That each garment on the grid has its own item's panes, with that item's label and figures under it. Its shape. |
 | Bar | It adds as many panes of each color to the grid as the wash has. Each total is the exact sum of that color's hanging amounts, so it can differ from the bar's rounded panes. | The bar's shape, and that each total is over the right name. |
 | Place | The lines hold as many items as there are to hang. Each is given a place on the side of its higher figure, or in the middle for a tie. Along a line, a wider gap gets a place farther from the middle. No two places overlap. | That an item is on the first line with room, is drawn at its place, and fits in it. |

@@ -192,5 +192,7 @@ fn scale_note(quarrel: Quarrel, scale: Scale, unit: Unit) -> Text {
 
   is_exact = quarrel.items.all(item => item.left % scale == 0 and item.right % scale == 0)
   rounding = if is_exact { "" } else { " Each color of a garment is rounded to whole panes." }
-  "One pane is worth {unit.format(scale)}.{rounding}"
+  worth = unit.format(scale)
+  period = if worth.ends_with(".") { "" } else { "." }
+  "One pane is worth {worth}{period}{rounding}"
 }

@@ -16,3 +16,10 @@ expect note_for("Cat,3,4.5", 500_000) == "One pane is worth 0.5."
 
 expect note_for("Cat,3,4.5", 1_000_000)
   == "One pane is worth 1. Each color of a garment is rounded to whole panes."
+
+test "the note keeps every period of the unit, and adds one only if there's none at its end" {
+  (name, ending) =
+    each(("hrs.", "hrs."), ("sq. ft", "sq. ft."), ("or so...", "or so..."), (".", "."))
+  quarrel = quarrels.parse(",Ann,Bob\nCat,3,4")
+  expect scale_note(quarrel, 1_000_000, :other(name)) == "One pane is worth 1 {ending}"
+}
