@@ -48,7 +48,7 @@ pub type Wash { hangings: List<Hanging>, half_rope: Int }
 
 // True if the item's figures stay on the rope when they're as near the middle as it may hang.
 spec fn has_room(item: Item, unit: Unit, half_rope: Int) -> Bool {
-  spec distance = if item.left == item.right { 0 } else { lines.min_distance }
+  spec distance = if item.left == item.right { 0 } else { 3 }
   distance + figures_width(item, unit) / 2 <= half_rope
 }
 
