@@ -1,14 +1,13 @@
 # Notes
 
-## Open questions
-- Are two keycap emoji, such as 1️⃣ and 2️⃣, names? Two emoji are meant to be, but each of these is a digit
-  with a frame around it, and a digit with no letter means a forgotten heading. Here they're refused.
-
 ## Rules that must always hold
 1. I can trust the colored area: whatever a pane is worth, it's the same on every garment and in the
    bar. Violet is the lower figure, and the rest is in the color of whoever said more.
 2. The courtyard bar is exactly what hangs above it, and the totals are exactly the hanging figures.
-3. An item hangs nearer whoever gave the higher figure, and in the middle if we agree.
+3. An item hangs nearer whoever gave the higher figure, at least 3 columns from the middle, and in the
+   middle if we agree. The chart is wider than I asked only if its amounts need the room, and then by
+   just enough. So a tie's figures may take the whole rope, and any others on the line need 6 columns
+   more. Those in the basket may take the whole chart, and the totals keep a column between them.
 4. It doesn't matter who goes first: swapping us mirrors the chart and exchanges our colors, basket
    included.
 5. I can read every label in full. Nothing is dropped, cut short or drawn over.
@@ -19,11 +18,9 @@
 8. No color vanishes from the wash without a warning, and taking the warning's advice always gives a
    chart that needs none.
 9. A unit changes only how an amount is written. Take away the unit and the commas, and it's exactly
-   the same number.
-10. The panes of each color, the shutters and the verdicts are the same with any unit as with none.
-11. A quote never turns one item's line into part of another cell without a refusal.
-12. The chart is wider than I asked only if its amounts need the room, and every disputed item still
-    hangs to its own side.
+   the same number, with the same panes of each color, the same shutters and the same verdicts.
+10. A quote never turns an item's whole line into part of another cell without a refusal. But a line
+    that lacks a figure can have too few separators to be noticed, and can still be swallowed.
 
 ## Other rules
 - Agreement is the sum of the lower figures over the sum of the higher ones. The shutters and the
@@ -40,20 +37,17 @@
   the rope, less the 6 columns that it needs to hang to one side, unless it's a tie. It hangs as much
   nearer the middle as its width needs, and doesn't draw the items on other lines in with it.
 - Items are hung widest gap first, each on the first line with room. Along a line, a wider gap is
-  farther from the middle, whichever sides the two are on, but the distance isn't to scale. Something
-  of even width is centered half a column off its place. Ties each need a line's middle.
+  farther from the middle, whichever sides the two are on, but the distance isn't to scale. Long
+  figures draw the other items in. Something of even width is centered half a column off its place.
+  Ties each need a line's middle.
 - The bar grows thicker as the wash grows, and its last column may be short.
 - The chart fills the terminal from 60 up to 120 columns, or 80 in a pipe, less one if that's even.
-  When amounts need more room, it widens by just enough. A tie's figures may take the whole rope, and
-  any others on the line need 6 columns more. Those in the basket may take the whole chart, and the
-  totals keep at least a column between them.
-- Long figures on the line draw the other items in, but never to less than 3 columns from the middle.
-- The warning's advice has no unit or commas, so that it can be typed as it stands.
 - `--basket` and `--unit` take the next argument, even if it begins with a dash.
 - Labels wrap at 12 columns, and a word is only broken past 21. Control characters show as U+FFFD.
 - The separator is whichever one comes between two figures, so the words may have the others in them.
 - In a quoted cell, a lone CR counts as a line break, as LF and CR LF do.
 - The two names have to differ. Two numbers such as `1e3` are a forgotten heading, in spite of the letter.
+  So are two keycap emoji, such as 1️⃣ and 2️⃣, which have digits and no letter.
 - The higher figures may add up to a trillion at most, basket included, so that the sums stay exact.
 - Only the first mistake is reported, in this order: a malformed option, such as `--pane 0`; the input;
   the first basket label that matches nothing; nothing left hanging; a pane that's too small.
