@@ -70,6 +70,10 @@ fn count_panes(rows: [List<Cell>], glass: Glass) -> Int {
   rows.sum(row => row.count(cell => cell.mark == :pane(glass)))
 }
 
+fn plain_rows(picture: Picture) -> List<Text> {
+  picture.rows.map(row => printing.line(row, :plain))
+}
+
 fn count_words(picture: Picture, text: Str) -> Int {
   picture.rows.sum(row => row.count(cell => cell.mark == :words(text)))
 }
@@ -99,7 +103,7 @@ test "the totals under the bar are the exact sums of the figures" (
   left = quarrel.items.sum(item => Int(item.left))
   right = quarrel.items.sum(item => Int(item.right))
 
-  rows = draw(quarrel, width).rows.map(row => printing.line(row, :plain))
+  rows = plain_rows(draw(quarrel, width))
   key = rows.find_where(row => row.contains("shared")) else panic("there's a key")
   printed = rows[key - 1].words().filter_map(word => amounts.parse(word))
   expect printed == [left - both, both, right - both]
@@ -169,7 +173,7 @@ test "a long title is there in full, and so is each name, at the roof and under 
   size = each(1, 13, 14, 27, 28, 57, 58, 200)
   heading = "{"Q".repeat(size)},{"X".repeat(size)},{"語".repeat(size)}"
   picture = draw(quarrels.parse("{heading}\nCat,1,2"), each(60, 61, 63, 65, 80))
-  text = picture.rows.map(row => printing.line(row, :plain)).join("\n")
+  text = plain_rows(picture).join("\n")
   expect (text.count("Q"), text.count("X"), text.count("語")) == (size, 2 * size, 2 * size)
 }
 
@@ -177,7 +181,7 @@ test "a long label in the basket is wrapped, and is there in full" {
   label = each("Q".repeat(200), "QQQQ ".repeat(49) + "QQQQ")
   picture =
     draw(quarrels.parse(",Ann,Bob\nCat,1,2\n{label},3,4"), 60, View { basket: Set.of([label]) })
-  text = picture.rows.map(row => printing.line(row, :plain)).join("\n")
+  text = plain_rows(picture).join("\n")
   expect picture.width == 59 and text.count("Q") == 200
 }
 
@@ -230,10 +234,14 @@ test "swapping the neighbors mirrors every cell and exchanges the colors" (
 test "whoever is named first is ruby, and on the left" {
   (first, second) = each(("Ann", "Bob"), ("Bob", "Ann"))
   picture = draw(quarrels.parse(",{first},{second}\nCat,70,30"), 80)
-  text = picture.rows.map(row => printing.line(row, :plain)).join("\n")
+  text = plain_rows(picture).join("\n")
   expect text.words().list()[..2] == [first, second]
   expect text.contains("70 > 30")
   expect count_panes(picture.rows, :ruby) == 2 * 40 and count_panes(picture.rows, :blue) == 0
+}
+
+fn expect_safe_to_print(picture: Picture) {
+  for row in plain_rows(picture) { expect not row.char_list().any(c => c.is_unsafe_to_print()) }
 }
 
 test "whatever text is accepted can be drawn" (
@@ -250,9 +258,7 @@ test "whatever text is accepted can be drawn" (
   }
 
   quarrel = quarrels.parse(writer.take_text()) catch _ { return }
-  for row in draw(quarrel, width).rows {
-    expect not printing.line(row, :plain).char_list().any(c => c.is_unsafe_to_print())
-  }
+  expect_safe_to_print(draw(quarrel, width))
 }
 
 test "each ray is the color of the glass that it falls on" {
@@ -271,7 +277,7 @@ const long_unit = "hours_every_weekend."
 fn with_long_unit(rows: Str) -> (Int, List<Text>) {
   view = View { basket: Set.of(["House"]), unit: :other(long_unit) }
   picture = draw(quarrels.parse(",Ann,Bob\n{rows}"), 60, view)
-  (picture.width, picture.rows.map(row => printing.line(row, :plain)))
+  (picture.width, plain_rows(picture))
 }
 
 test "the chart widens just enough for a row of figures in the basket" {
@@ -297,7 +303,5 @@ test "the chart widens just enough to keep the totals apart" {
 test "whatever unit is accepted can be drawn" (entries: Entries, text: Text, request: Request) {
   quarrel = quarrel_of(entries)
   unit = units.parse(quarrels.printable(text)) else return
-  for row in draw(quarrel, 60, View { ..request.view(quarrel), unit }).rows {
-    expect not printing.line(row, :plain).char_list().any(c => c.is_unsafe_to_print())
-  }
+  expect_safe_to_print(draw(quarrel, 60, View { ..request.view(quarrel), unit }))
 }

@@ -1,6 +1,6 @@
 // Follows the escape codes that the real command prints, to see what colors reach the terminal.
-import server/scenarios { run_command }
-import ./main
+import server/scenarios
+import ./commands { output }
 
 type Hue = ruby | violet | blue | other
 
@@ -54,26 +54,23 @@ table textured_as(character: Char) -> Hue {
 }
 
 fn expect_same_chart_in_color(input: Str) {
-  scenarios.run(main.main, autostart: false, () => {
-    plain = run_command("--plain", input: input).stdout.lines().map(row => row.char_list())
-    colored = run_command("--color", input: input).stdout.lines().map(row => shown_cells(row))
-    expect colored.size == plain.size and plain.size > 0
-    for row, cells in colored {
-      expect cells.size == 79
-      is_key = plain[row].map(c => "{c}").join("").contains("shared")
-      for column, cell in cells {
-        character = plain[row].get(column) else ' '
-        glass = textured_as(character)
-        is_pane = glass != :other and not is_key
-        expect hue(cell.paper) == if is_pane { glass } else { :other }
-        expect cell.is_underlined == is_pane
-        expect cell.character
-          == if is_pane { '▕' } else if glass == :other { character } else { '•' }
-        if glass != :other and is_key { expect hue(cell.ink) == glass }
-        if character != ' ' { expect cell.ink != cell.paper }
-      }
+  plain = output("--plain", input).lines().map(row => row.char_list())
+  colored = output("--color", input).lines().map(row => shown_cells(row))
+  expect colored.size == plain.size and plain.size > 0
+  for row, cells in colored {
+    expect cells.size == 79
+    is_key = plain[row].map(c => "{c}").join("").contains("shared")
+    for column, cell in cells {
+      character = plain[row].get(column) else ' '
+      glass = textured_as(character)
+      is_pane = glass != :other and not is_key
+      expect hue(cell.paper) == if is_pane { glass } else { :other }
+      expect cell.is_underlined == is_pane
+      expect cell.character == if is_pane { '▕' } else if glass == :other { character } else { '•' }
+      if glass != :other and is_key { expect hue(cell.ink) == glass }
+      if character != ' ' { expect cell.ink != cell.paper }
     }
-  })
+  }
 }
 
 type Figures = List<(u8, u8)> where 1 <= it.size <= 8
@@ -101,34 +98,28 @@ fn lettering(printed: Str) -> List<Text> {
 
 test "each neighbor's name and figures are lettered in their color" with scenarios {
   (first, second) = each(("Ann", "Bob"), ("Bob", "Ann"))
-  scenarios.run(main.main, autostart: false, () => {
-    printed = run_command("--color", input: "Chores,{first},{second}\nCat,70,25").stdout
-    expect lettering(printed)
-      == ["{first}7045•only {first}•", "25•shared•", "{second}250•only {second}•"]
-  })
+  printed = output("--color", "Chores,{first},{second}\nCat,70,25")
+  expect lettering(printed)
+    == ["{first}7045•only {first}•", "25•shared•", "{second}250•only {second}•"]
 }
 
 test "the figures in the basket are colored as they are on the line" with scenarios {
   swap = each("", "--swap")
-  scenarios.run(main.main, autostart: false, () => {
-    printed = run_command("--color --basket Dog {swap}", input: ",Ann,Bob\nCat,7,2\nDog,7,2").stdout
-    figures = printed.lines().filter_map(row => {
-      cells = shown_cells(row)
-      sign = try cells.find_where(cell => cell.character is '<' | '>')
-      some([sign - 2, sign, sign + 2].map(at => (cells[at].character, cells[at].ink)))
-    })
-
-    expect figures.size == 2 and figures[0] == figures[1]
+  printed = output("--color --basket Dog {swap}", ",Ann,Bob\nCat,7,2\nDog,7,2")
+  figures = printed.lines().filter_map(row => {
+    cells = shown_cells(row)
+    sign = try cells.find_where(cell => cell.character is '<' | '>')
+    some([sign - 2, sign, sign + 2].map(at => (cells[at].character, cells[at].ink)))
   })
+
+  expect figures.size == 2 and figures[0] == figures[1]
 }
 
 test "a unit has the color of its number" with scenarios {
   (first, second) = each(("Ann", "Bob"), ("Bob", "Ann"))
   (unit, ruby, violet, blue) =
     each(("£", "£70£45", "£25", "£25£0"), ("h", "70 h45 h", "25 h", "25 h0 h"))
-  scenarios.run(main.main, autostart: false, () => {
-    printed = run_command("--color --unit {unit}", input: ",{first},{second}\nCat,70,25").stdout
-    expect lettering(printed)
-      == ["{first}{ruby}•only {first}•", "{violet}•shared•", "{second}{blue}•only {second}•"]
-  })
+  printed = output("--color --unit {unit}", ",{first},{second}\nCat,70,25")
+  expect lettering(printed)
+    == ["{first}{ruby}•only {first}•", "{violet}•shared•", "{second}{blue}•only {second}•"]
 }

@@ -1,12 +1,8 @@
 // These tests run the real main on a simulated machine.
 import server/scenarios { CommandResult, run_command, start_command }
+import ./commands { chores, with_tool }
 
-const chores = "Chores,Ann,Bob\nDishes,30,25\nCat,4,10\n"
 const sample_chart: Str = embed "../test/sample.out"
-
-fn with_tool(scene: fn()) {
-  scenarios.run(main, autostart: false, files: [("chores.csv", chores)], scene)
-}
 
 test "reads a file or standard input" with scenarios {
   with_tool(() => {

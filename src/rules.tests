@@ -1,7 +1,7 @@
 // Holds what the real command prints to the rules in NOTES.md. The right answers are worked out
 // here from the figures, slowly, and with none of the program's code.
-import server/scenarios { run_command }
-import ./main
+import server/scenarios
+import ./commands { output }
 import ./readings { Glass, Reading }
 
 // The figures are in millionths.
@@ -94,14 +94,8 @@ fn Entry.glass(self, scale: Int) -> Glass {
 
 fn nearest(amount: Int, scale: Int) -> Int { amount / scale + Int(2 * (amount % scale) >= scale) }
 
-// Runs the command, and passes `check` what it printed.
-fn with_chart(dispute: Dispute, check: fn(Reading)) {
-  scenarios.run(main.main, autostart: false, () => {
-    result = run_command(dispute.arguments(), input: dispute.csv())
-    expect result.exit_code == 0 and result.stderr == ""
-    check(readings.read(result.stdout))
-  })
-}
+// Runs the command, and reads back what it printed.
+fn Dispute.chart(self) -> Reading { readings.read(output(@arguments(), @csv())) }
 
 fn Dispute.lower_sum(self) -> Int { @entries.sum(entry => min(entry.left, entry.right)) }
 
@@ -292,17 +286,16 @@ fn expect_true_basket(dispute: Dispute, chart: Reading) {
 
 fn expect_true_chart(dispute: Dispute) {
   hanging = dispute.hanging()
-  with_chart(dispute, chart => {
-    expect_asked_width(dispute, chart)
-    expect_true_wash(hanging, chart)
-    expect_wider_gaps_farther_out(hanging, chart)
-    expect_true_courtyard(hanging, chart)
-    expect_true_basket(dispute, chart)
-    expect chart.uncovered == List.filled(8, dispute.uncovered_halves())
-    expect chart.verdict == dispute.verdict()
-    expect chart.scale_note == hanging.scale_note()
-    expect chart.warning == hanging.warning()
-  })
+  chart = dispute.chart()
+  expect_asked_width(dispute, chart)
+  expect_true_wash(hanging, chart)
+  expect_wider_gaps_farther_out(hanging, chart)
+  expect_true_courtyard(hanging, chart)
+  expect_true_basket(dispute, chart)
+  expect chart.uncovered == List.filled(8, dispute.uncovered_halves())
+  expect chart.verdict == dispute.verdict()
+  expect chart.scale_note == hanging.scale_note()
+  expect chart.warning == hanging.warning()
 }
 
 test "the printed chart is true to any figures" (seed: Seed) with scenarios {
@@ -332,12 +325,11 @@ test "the printed chart is true to the smallest and the largest figures" with sc
 }
 
 test "the shutters and the verdict use the figures, and not the rounded panes" with scenarios {
-  with_chart(Dispute { entries: entries_of([(5000, 5000), (1, 2)]) }, chart => {
-    expect chart.uncovered.all(halves => halves == 14)
-    expect chart.verdict == "They already agree on 99% of it."
-    expect chart.scale_note
-      == "One pane is worth 50. Each color of a garment is rounded to whole panes."
-  })
+  chart = Dispute { entries: entries_of([(5000, 5000), (1, 2)]) }.chart()
+  expect chart.uncovered.all(halves => halves == 14)
+  expect chart.verdict == "They already agree on 99% of it."
+  expect chart.scale_note
+    == "One pane is worth 50. Each color of a garment is rounded to whole panes."
 }
 
 test "the printed chart is true to a crowded wash" with scenarios {
@@ -411,13 +403,10 @@ test "adding the warning's advice to the command gives a chart that needs none" 
   if unit is some(name) { dispute.unit = name.text }
   dispute.entries[0].is_in_basket = dispute.entries.size % 2 == 0
   dispute.pane = 3 * dispute.hanging().pane_for(1)
-  scenarios.run(main.main, autostart: false, () => {
-    warned = readings.read(run_command(dispute.arguments(), input: dispute.csv()).stdout)
-    if warned.warning.cut_text("Try ").1 is some(advice) {
-      result = run_command("{dispute.arguments()} {advice.trim_suffix(".")}", input: dispute.csv())
-      expect result.exit_code == 0 and readings.read(result.stdout).warning == ""
-    }
-  })
+  if dispute.chart().warning.cut_text("Try ").1 is some(advice) {
+    advised = output("{dispute.arguments()} {advice.trim_suffix(".")}", dispute.csv())
+    expect readings.read(advised).warning == ""
+  }
 }
 
 table UnitName | text: Str {
