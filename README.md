@@ -19,7 +19,7 @@ The first line has a title and the two names. Each other line has a label and tw
 plain numbers from 0 up, with at most six decimals. With no input, it draws the sample.
 
 A terminal gets 256 colors. A pipe, `NO_COLOR` or `--plain` gets textures, where ruby `╱` and blue `╲`
-cross to make violet `╳`, and `--color` keeps the colors in a pipe. [test/sample.out](test/sample.out)
+cross to make violet `╳`, and `--color` keeps the colors in a pipe. [test/charts/sample.out](test/charts/sample.out)
 is the sample in textures. It exits with 1 for a mistake in the input, and with 2 for a wrong option,
 one that doesn't suit the input, or a file that can't be read. If the chart can't be written, as on a
 full disk, it exits with 101.
@@ -46,7 +46,7 @@ rules can't catch every slip.
 ## Seeing the small things
 
 One large item can flatten the rest. When a hanging item has a color that's above zero but gets no
-pane, a warning under the note on the scale counts such items, as in [test/estate.out](test/estate.out).
+pane, a warning under the note on the scale counts such items, as in [test/charts/warning_with_advice.out](test/charts/warning_with_advice.out).
 It advises the largest round `--pane` that would show every color, if one is allowed. These two options
 work together, and with the others.
 
@@ -55,7 +55,7 @@ work together, and with the others.
   amount that fits. A garment of over 101 panes is a sheet, which grows downward once it fills the room
   between the houses.
 - `--basket LABEL` takes every item with exactly that label off the line, and lists it with its figures
-  above the verdict, as in [test/estate_basket.out](test/estate_basket.out). It can be repeated. The
+  above the verdict, as in [test/charts/basket_leaves_a_finer_scale.out](test/charts/basket_leaves_a_finer_scale.out). It can be repeated. The
   scale, the bar and its totals then go by the hanging items. The shutters and the verdict still go by
   the whole quarrel, and a second verdict leaves the basket out. A label that matches nothing is
   refused, and so is leaving nothing hanging.
@@ -66,16 +66,16 @@ work together, and with the others.
 the basket, the three totals, and what a pane is worth. It works with all the other options.
 
 - `$`, `£`, `€` or `¥` goes directly before the number, and a number with one decimal gets a second:
-  `£12.50`, but `£12` and `£0.125`. See [test/pounds.out](test/pounds.out).
+  `£12.50`, but `£12` and `£0.125`. See [test/charts/unit_before_the_number.out](test/charts/unit_before_the_number.out).
 - Any other text follows the number after a space, and is never made singular or plural: `12.5 h`. See
-  [test/hours.out](test/hours.out).
+  [test/charts/unit_after_the_number.out](test/charts/unit_after_the_number.out).
 - Either way, commas group the digits before the point in threes: `£420,000`.
 - If the unit ends with a period, that period ends the sentence: "One pane is worth 5 hrs."
 
 Spaces in the text are tidied as in a label, and it's refused unless it's then 1 to 20 columns wide. The
 input, `--pane`, the warning's advice and error messages all keep to plain numbers. If a long unit
 leaves the amounts too little room, the chart widens by just enough to fit them. A tie's figures may take
-the whole rope before it does, as in [test/house.out](test/house.out).
+the whole rope before it does, as in [test/charts/tie_takes_the_whole_rope.out](test/charts/tie_takes_the_whole_rope.out).
 
 ## How sure it is
 

@@ -2,7 +2,15 @@
 import server/scenarios { CommandResult, run_command, start_command }
 import ./commands { chores, with_tool }
 
-const sample_chart: Str = embed "../test/sample.out"
+const saved_charts: [(Str, Str)] = embed "../test/charts/"
+
+// The result of a command that prints the chart which is saved under that name.
+fn chart(name: Str) -> CommandResult {
+  (_, stdout) = saved_charts.first_where(((file, _)) => file == "{name}.out")
+    else panic("the chart is in test/charts")
+
+  CommandResult { stdout }
+}
 
 test "reads a file or standard input" with scenarios {
   with_tool(() => {
@@ -15,10 +23,10 @@ test "reads a file or standard input" with scenarios {
 
 test "draws the sample when asked, or when there's no input, and then says so" with scenarios {
   with_tool(() => {
-    expect run_command("--sample") == CommandResult { stdout: sample_chart }
+    expect run_command("--sample") == chart("sample")
 
     unasked = run_command("")
-    expect unasked.stdout == sample_chart and unasked.stderr.contains("sample quarrel")
+    expect unasked.stdout == chart("sample").stdout and unasked.stderr.contains("sample quarrel")
     expect run_command("--plain", has_terminal: true).stdout.contains("Rosa")
     expect run_command("-").exit_code == 1
     expect run_command("chores.csv --sample").exit_code == 2
@@ -122,14 +130,9 @@ test "--pane is written like a figure, and is above 0" with scenarios {
   })
 }
 
-const estate_basket_chart: Str = embed "../test/estate_basket.out"
-const bills_chart: Str = embed "../test/bills.out"
-const moving_out_chart: Str = embed "../test/moving_out.out"
-
 test "--basket lists an item, and the scale goes by the rest" with scenarios {
   with_tool(() => {
-    expect run_command("--basket House", input: estate)
-      == CommandResult { stdout: estate_basket_chart }
+    expect run_command("--basket House", input: estate) == chart("basket_leaves_a_finer_scale")
   })
 }
 
@@ -137,7 +140,7 @@ test "an item in the basket doesn't limit --pane" with scenarios {
   with_tool(() => {
     bills = "Bills,Ann,Bob\nRent,9000,9000\nFood,270,240\nBins,15,36\n"
     expect run_command("--basket Rent --pane 3", input: bills)
-      == CommandResult { stdout: bills_chart }
+      == chart("basket_allows_a_finer_pane")
     expect run_command("--basket Rent --pane 0.1", input: bills) == too_large("Food", "0.2")
   })
 }
@@ -147,7 +150,7 @@ test "--basket takes every item with the label, however it's spaced and however 
   with_tool(() => {
     input = "Moving out,Ann,Bob\nVan,900,300\nKeys,20,20\nDeposit,100,700\nVan,50,50\n"
     arguments = "--basket Deposit --basket ' Van ' --basket Deposit --swap"
-    expect run_command(arguments, input: input) == CommandResult { stdout: moving_out_chart }
+    expect run_command(arguments, input: input) == chart("basket_with_a_repeated_label")
   })
 }
 
@@ -179,29 +182,21 @@ test "a mistake in the input comes before an unsuitable label, and that before t
   })
 }
 
-const estate_chart: Str = embed "../test/estate.out"
-const flat_chart: Str = embed "../test/flat.out"
-
 test "a color that's too small for a pane gets a warning, with advice if there is any"
     with scenarios {
   with_tool(() => {
-    expect run_command("", input: estate) == CommandResult { stdout: estate_chart }
+    expect run_command("", input: estate) == chart("warning_with_advice")
     expect run_command("", input: "The flat,Ann,Bob\nPrice,300000,299990\n")
-      == CommandResult { stdout: flat_chart }
+      == chart("warning_without_advice")
   })
 }
-
-const pounds_chart: Str = embed "../test/pounds.out"
-const hours_chart: Str = embed "../test/hours.out"
-const dollars_chart: Str = embed "../test/dollars.out"
-const square_feet_chart: Str = embed "../test/square_feet.out"
 
 test "--unit goes with each figure, the totals and the pane" with scenarios {
   with_tool(() => {
     heirlooms = "Mum's estate,Jo,Sam\nCar,9000,7000\nPiano,2400,1000\nRing,1500,3800\n"
-    expect run_command("--unit £", input: heirlooms) == CommandResult { stdout: pounds_chart }
+    expect run_command("--unit £", input: heirlooms) == chart("unit_before_the_number")
     expect run_command("--unit h", input: "Chores,Ann,Bob\nDishes,30,25\nThe cat,1,10\n")
-      == CommandResult { stdout: hours_chart }
+      == chart("unit_after_the_number")
   })
 }
 
@@ -210,11 +205,11 @@ test "--unit works with the other options" with scenarios {
     rows = "House,1250000,1180000.5\nClock,900,700\nTools,300,300\nStamp,0.125,0\n"
     arguments = "--unit '$' --basket House --basket Stamp --swap --pane 12.5"
     expect run_command(arguments, input: "Mum's estate,Jo,Sam\n{rows}")
-      == CommandResult { stdout: dollars_chart }
+      == chart("unit_with_basket_swap_and_pane")
 
     garden = "The garden,Ann,Bob\nLawn,1500,1234.5678\nShed,100,150\n"
     expect run_command("--unit ' sq  ft ' --basket Lawn --pane 2.5", input: garden)
-      == CommandResult { stdout: square_feet_chart }
+      == chart("unit_with_spaces")
   })
 }
 
@@ -267,12 +262,10 @@ test "a quote that swallows an item is refused, at the line where its row begins
   })
 }
 
-const landing_chart: Str = embed "../test/landing.out"
-
 test "what only looks like a slip is still drawn" with scenarios {
   with_tool(() => {
     input = "The landing,4A,4B\n\"Pots,\npans\",30,25\nTotal repaint,4,10\n"
-    expect run_command("", input: input) == CommandResult { stdout: landing_chart }
+    expect run_command("", input: input) == chart("lookalikes_of_slips")
   })
 }
 
@@ -307,24 +300,19 @@ test "a tie whose figures fit the rope doesn't widen the chart" with scenarios {
   })
 }
 
-const house_chart: Str = embed "../test/house.out"
-const farm_chart: Str = embed "../test/farm.out"
-
 test "a tie's figures may take the whole rope, and then widen it by just enough" with scenarios {
   with_tool(() => {
     house = "Estate,Ann,Bob\nHouse,420000,420000\n"
     expect run_command("--unit 'pounds sterling' --width 80", input: house)
-      == CommandResult { stdout: house_chart }
+      == chart("tie_takes_the_whole_rope")
     expect run_command("--unit euros --width 60", input: "Estate,Ann,Bob\nFarm,4200000,4200000\n")
-      == CommandResult { stdout: farm_chart }
+      == chart("tie_widens_the_chart")
   })
 }
-
-const abbreviated_chart: Str = embed "../test/abbreviated.out"
 
 test "a unit's own period ends the sentence" with scenarios {
   with_tool(() => {
     expect run_command("--unit hrs.", input: "Chores,Ann,Bob\nDishes,300,401\n")
-      == CommandResult { stdout: abbreviated_chart }
+      == chart("unit_ends_the_sentence")
   })
 }
