@@ -12,6 +12,31 @@ fn chart(name: Str) -> CommandResult {
   CommandResult { stdout }
 }
 
+// The result of a command that has a wrong option, or one that doesn't suit the input.
+fn refusal(message: Str) -> CommandResult {
+  CommandResult { exit_code: 2, stderr: "disagreement-line: {message}\n" }
+}
+
+// The result of a command whose input has a mistake.
+fn mistake(message: Str) -> CommandResult { CommandResult { ..refusal(message), exit_code: 1 } }
+
+fn too_large(label: Str, fitting: Str) -> CommandResult {
+  advice = "the smallest round amount that fits is --pane {fitting}"
+  refusal("'{label}' would be more than 2000 panes: {advice}")
+}
+
+const estate = """
+  Mum's estate,Jo,Sam
+  House,420000,380000
+  Car,9000,7000
+  Piano,2400,600
+  Ring,1500,3800
+  Paintings,900,2200
+  Tools,300,800
+  """
+
+// ---- Where the input comes from
+
 test "reads a file or standard input" with scenarios {
   with_tool(() => {
     from_file = run_command("chores.csv")
@@ -33,6 +58,8 @@ test "draws the sample when asked, or when there's no input, and then says so" w
   })
 }
 
+// ---- Color, and swapping the neighbors
+
 test "a terminal gets color and a pipe doesn't, unless they're told otherwise" with scenarios {
   is_colored = each(true, false)
   with_tool(() => {
@@ -46,6 +73,15 @@ test "a terminal gets color and a pipe doesn't, unless they're told otherwise" w
       == is_colored
   })
 }
+
+test "--swap is the same as swapping the columns" with scenarios {
+  with_tool(() => {
+    by_hand = run_command("--color", input: "Chores,Bob,Ann\nDishes,25,30\nCat,10,4\n")
+    expect run_command("chores.csv --swap --color") == by_hand
+  })
+}
+
+// ---- Width
 
 test "--width sets the width" with scenarios {
   with_tool(() => {
@@ -69,44 +105,40 @@ test "the chart fills a terminal from 60 to 120 columns, and `-` reads what's ty
   })
 }
 
-test "--swap is the same as swapping the columns" with scenarios {
+test "a tie whose figures fit the rope doesn't widen the chart" with scenarios {
+  (arguments, width) =
+    each(("--unit 'pounds sterling' --width 80", 79), ("--unit euros --width 60", 59))
+
   with_tool(() => {
-    by_hand = run_command("--color", input: "Chores,Bob,Ann\nDishes,25,30\nCat,10,4\n")
-    expect run_command("chores.csv --swap --color") == by_hand
+    result = run_command(arguments, input: "Estate,Ann,Bob\nHouse,420000,420000\nPiano,900,700\n")
+    rows = result.stdout.lines()
+    expect rows.map(row => row.char_count()).max() == width
+
+    piano = rows.first_where(row => row.contains("Piano")) else panic("the piano hangs")
+    expect piano.cut_text("ano").0.char_count() < width / 2
   })
 }
 
-test "a mistake in the input exits with 1, and one in the command with 2" with scenarios {
+test "a tie's figures may take the whole rope, and then widen it by just enough" with scenarios {
   with_tool(() => {
-    expect run_command("", input: "Chores,Ann,Bob\n,1,2") == CommandResult {
-      exit_code: 1,
-      stderr: "disagreement-line: line 2: the item needs a label\n",
-    }
-
-    expect run_command("x") == CommandResult {
-      exit_code: 2,
-      stderr: "disagreement-line: \"x\": no such file or folder\n",
-    }
+    house = "Estate,Ann,Bob\nHouse,420000,420000\n"
+    expect run_command("--unit 'pounds sterling' --width 80", input: house)
+      == chart("tie_takes_the_whole_rope")
+    expect run_command("--unit euros --width 60", input: "Estate,Ann,Bob\nFarm,4200000,4200000\n")
+      == chart("tie_widens_the_chart")
   })
 }
 
-const estate = """
-  Mum's estate,Jo,Sam
-  House,420000,380000
-  Car,9000,7000
-  Piano,2400,600
-  Ring,1500,3800
-  Paintings,900,2200
-  Tools,300,800
-  """
+// ---- What a pane is worth, and the warning
 
-fn refusal(message: Str) -> CommandResult {
-  CommandResult { exit_code: 2, stderr: "disagreement-line: {message}\n" }
-}
-
-fn too_large(label: Str, fitting: Str) -> CommandResult {
-  advice = "the smallest round amount that fits is --pane {fitting}"
-  refusal("'{label}' would be more than 2000 panes: {advice}")
+test "--pane is written like a figure, and is above 0" with scenarios {
+  with_tool(() => {
+    expect run_command("chores.csv --pane ' 0.70 '").stdout.contains("One pane is worth 0.7.")
+    for amount in ["0", "-1", "''", "five", "1,000", "0.0000001", "1000000000001"] {
+      result = run_command("chores.csv --pane {amount}")
+      expect result.exit_code == 2 and result.stdout == "" and result.stderr.contains("above 0")
+    }
+  })
 }
 
 test "--pane allows a figure of 2000 panes, and otherwise names the first of the highest"
@@ -120,15 +152,16 @@ test "--pane allows a figure of 2000 panes, and otherwise names the first of the
   })
 }
 
-test "--pane is written like a figure, and is above 0" with scenarios {
+test "a color that's too small for a pane gets a warning, with advice if there is any"
+    with scenarios {
   with_tool(() => {
-    expect run_command("chores.csv --pane ' 0.70 '").stdout.contains("One pane is worth 0.7.")
-    for amount in ["0", "-1", "''", "five", "1,000", "0.0000001", "1000000000001"] {
-      result = run_command("chores.csv --pane {amount}")
-      expect result.exit_code == 2 and result.stdout == "" and result.stderr.contains("above 0")
-    }
+    expect run_command("", input: estate) == chart("warning_with_advice")
+    expect run_command("", input: "The flat,Ann,Bob\nPrice,300000,299990\n")
+      == chart("warning_without_advice")
   })
 }
+
+// ---- The basket
 
 test "--basket lists an item, and the scale goes by the rest" with scenarios {
   with_tool(() => {
@@ -172,24 +205,7 @@ test "--basket refuses a label that matches nothing, and to leave nothing hangin
   })
 }
 
-test "a mistake in the input comes before an unsuitable label, and that before the pane"
-    with scenarios {
-  with_tool(() => {
-    arguments = "--pane 0.001 --basket Cat --basket Dishes"
-    expect run_command("{arguments} --basket Dog", input: "{chores}Fern,1,x").exit_code == 1
-    expect run_command("chores.csv {arguments} --basket Dog --basket Ant").stderr.contains("'Dog'")
-    expect run_command("chores.csv {arguments}").stderr.contains("every item")
-  })
-}
-
-test "a color that's too small for a pane gets a warning, with advice if there is any"
-    with scenarios {
-  with_tool(() => {
-    expect run_command("", input: estate) == chart("warning_with_advice")
-    expect run_command("", input: "The flat,Ann,Bob\nPrice,300000,299990\n")
-      == chart("warning_without_advice")
-  })
-}
+// ---- Units
 
 test "--unit goes with each figure, the totals and the pane" with scenarios {
   with_tool(() => {
@@ -226,12 +242,10 @@ test "--unit takes any text, and tidies it like a label" with scenarios {
   })
 }
 
-test "a unit that's blank or too wide is refused, before the input is read" with scenarios {
-  text = each("", "  ", "\u{200b}", "hours every fortnight")
-  input = each("Chores,Ann,Bob\nDishes,30,25\n", "not a quarrel")
+test "a unit's own period ends the sentence" with scenarios {
   with_tool(() => {
-    expect run_command("--unit '{text}'", input: input)
-      == refusal("--unit must be 1 to 20 columns wide (see --help)")
+    expect run_command("--unit hrs.", input: "Chores,Ann,Bob\nDishes,300,401\n")
+      == chart("unit_ends_the_sentence")
   })
 }
 
@@ -248,24 +262,26 @@ test "the input, the errors and the warning's advice have no unit" with scenario
   })
 }
 
+test "a unit that's blank or too wide is refused, before the input is read" with scenarios {
+  text = each("", "  ", "\u{200b}", "hours every fortnight")
+  input = each("Chores,Ann,Bob\nDishes,30,25\n", "not a quarrel")
+  with_tool(() => {
+    expect run_command("--unit '{text}'", input: input)
+      == refusal("--unit must be 1 to 20 columns wide (see --help)")
+  })
+}
+
 test "the help describes --unit" with scenarios {
   with_tool(() => { expect run_command("--help").stdout.contains("--unit TEXT") })
 }
 
-fn mistake(message: Str) -> CommandResult { CommandResult { ..refusal(message), exit_code: 1 } }
+// ---- Slips in the input
 
 test "a quote that swallows an item is refused, at the line where its row begins" with scenarios {
   rows = each("\",300,40\n\",50,50\n", "\"Sofa,300,40\nLamp,5,5\nTV 32\",50,50\n")
   input = "Estate,Ann,Bob\nChair,10,10\n{rows}".replace(",", each(",", "\t"))
   with_tool(() => {
     expect run_command("", input: input) == mistake("line 3: a quote runs on past this line")
-  })
-}
-
-test "what only looks like a slip is still drawn" with scenarios {
-  with_tool(() => {
-    input = "The landing,4A,4B\n\"Pots,\npans\",30,25\nTotal repaint,4,10\n"
-    expect run_command("", input: input) == chart("lookalikes_of_slips")
   })
 }
 
@@ -286,33 +302,29 @@ test "a spreadsheet's total row is refused, even from the basket" with scenarios
   })
 }
 
-test "a tie whose figures fit the rope doesn't widen the chart" with scenarios {
-  (arguments, width) =
-    each(("--unit 'pounds sterling' --width 80", 79), ("--unit euros --width 60", 59))
-
+test "what only looks like a slip is still drawn" with scenarios {
   with_tool(() => {
-    result = run_command(arguments, input: "Estate,Ann,Bob\nHouse,420000,420000\nPiano,900,700\n")
-    rows = result.stdout.lines()
-    expect rows.map(row => row.char_count()).max() == width
-
-    piano = rows.first_where(row => row.contains("Piano")) else panic("the piano hangs")
-    expect piano.cut_text("ano").0.char_count() < width / 2
+    input = "The landing,4A,4B\n\"Pots,\npans\",30,25\nTotal repaint,4,10\n"
+    expect run_command("", input: input) == chart("lookalikes_of_slips")
   })
 }
 
-test "a tie's figures may take the whole rope, and then widen it by just enough" with scenarios {
+// ---- Exit codes, and which mistake is reported
+
+test "a mistake in the input exits with 1, and one in the command with 2" with scenarios {
   with_tool(() => {
-    house = "Estate,Ann,Bob\nHouse,420000,420000\n"
-    expect run_command("--unit 'pounds sterling' --width 80", input: house)
-      == chart("tie_takes_the_whole_rope")
-    expect run_command("--unit euros --width 60", input: "Estate,Ann,Bob\nFarm,4200000,4200000\n")
-      == chart("tie_widens_the_chart")
+    expect run_command("", input: "Chores,Ann,Bob\n,1,2")
+      == mistake("line 2: the item needs a label")
+    expect run_command("x") == refusal("\"x\": no such file or folder")
   })
 }
 
-test "a unit's own period ends the sentence" with scenarios {
+test "a mistake in the input comes before an unsuitable label, and that before the pane"
+    with scenarios {
   with_tool(() => {
-    expect run_command("--unit hrs.", input: "Chores,Ann,Bob\nDishes,300,401\n")
-      == chart("unit_ends_the_sentence")
+    arguments = "--pane 0.001 --basket Cat --basket Dishes"
+    expect run_command("{arguments} --basket Dog", input: "{chores}Fern,1,x").exit_code == 1
+    expect run_command("chores.csv {arguments} --basket Dog --basket Ant").stderr.contains("'Dog'")
+    expect run_command("chores.csv {arguments}").stderr.contains("every item")
   })
 }
