@@ -1,5 +1,5 @@
 // These tests run the real main on a simulated machine.
-import server/scenarios { CommandResult, run_command, start_command }
+import server/scenarios { CommandResult, run_command, start_command, write_file }
 import ./commands { chores, with_tool }
 
 const saved_charts: [(Str, Str)] = embed "../test/charts/"
@@ -46,6 +46,14 @@ test "reads a file or standard input" with scenarios {
   })
 }
 
+test "reads a spreadsheet's export, where a point is always a decimal point" with scenarios {
+  with_tool(() => {
+    rows = "Hedge;420.000;0\r\n\r\nMending the gate, twice;0;150\r\n"
+    write_file("fence.csv", "\u{feff}The fence;Ann;Bob\r\n{rows}")
+    expect run_command("fence.csv") == chart("spreadsheet_export")
+  })
+}
+
 test "draws the sample when asked, or when there's no input, and then says so" with scenarios {
   with_tool(() => {
     expect run_command("--sample") == chart("sample")
@@ -71,6 +79,13 @@ test "a terminal gets color and a pipe doesn't, unless they're told otherwise" w
 
     expect run_command(arguments, has_terminal: has_terminal).stdout.contains("\u{1b}[")
       == is_colored
+  })
+}
+
+test "the first neighbor is ruby, though the second's name sorts first" with scenarios {
+  with_tool(() => {
+    expect run_command("--color --pane 1 --width 60", input: "Pets,Zoe,Alf\nCat,7,4\n")
+      == chart("color_with_names_out_of_order")
   })
 }
 
@@ -126,6 +141,29 @@ test "a tie's figures may take the whole rope, and then widen it by just enough"
       == chart("tie_takes_the_whole_rope")
     expect run_command("--unit euros --width 60", input: "Estate,Ann,Bob\nFarm,4200000,4200000\n")
       == chart("tie_widens_the_chart")
+  })
+}
+
+test "beside a tie that fills the rope, the other items still hang to their sides" with scenarios {
+  with_tool(() => {
+    input = "Estate,Ann,Bob\nHouse,420000,420000\nPiano,900,700\nRing,100,700\n"
+    expect run_command("--unit 'pounds sterling' --width 80", input: input)
+      == chart("tie_draws_the_others_in")
+  })
+}
+
+test "a disputed item widens the chart until it can hang to one side" with scenarios {
+  with_tool(() => {
+    input = "Estate,Ann,Bob\nHouse,420000,380000\n"
+    expect run_command("--unit 'pounds sterling' --width 80", input: input)
+      == chart("dispute_widens_the_chart")
+  })
+}
+
+test "a large sheet grows downward, and doesn't widen the chart" with scenarios {
+  with_tool(() => {
+    input = "Bills\tAnn\tBob\nRent\t300\t270\nBins\t4\t12\n"
+    expect run_command("--pane 1 --width 60", input: input) == chart("large_sheet_on_a_short_rope")
   })
 }
 
@@ -264,7 +302,7 @@ test "the input, the errors and the warning's advice have no unit" with scenario
 
 test "a unit that's blank or too wide is refused, before the input is read" with scenarios {
   text = each("", "  ", "\u{200b}", "hours every fortnight")
-  input = each("Chores,Ann,Bob\nDishes,30,25\n", "not a quarrel")
+  input = each("Chores,Ann,Bob\nDishes,30,25\n", "Chores,Ann,Ann\nDishes,30,25\n", "not a quarrel")
   with_tool(() => {
     expect run_command("--unit '{text}'", input: input)
       == refusal("--unit must be 1 to 20 columns wide (see --help)")
@@ -285,11 +323,27 @@ test "a quote that swallows an item is refused, at the line where its row begins
   })
 }
 
+test "of three ditto marks, the first is reported, though the last is never closed" with scenarios {
+  with_tool(() => {
+    expect run_command("", input: "Estate,Ann,Bob\nChair,10,10\n\",300,40\n\",50,50\n\",7,8\n")
+      == mistake("line 3: a quote runs on past this line")
+  })
+}
+
+const missing_heading =
+  "the first line has to name the quarrel and both neighbors, as in Chores,Ann,Bob"
+
 test "a forgotten heading is refused, though the first item's figures aren't plain" with scenarios {
   first = each("House,\"420,000\",\"380,000\"", "Dishes,$30,$25", "Dishes,30,?", "Dishes,$30,?")
   with_tool(() => {
-    expect run_command("", input: "{first}\nPiano,900,700\n")
-      == mistake("the first line has to name the quarrel and both neighbors, as in Chores,Ann,Bob")
+    expect run_command("", input: "{first}\nPiano,900,700\n") == mistake(missing_heading)
+  })
+}
+
+test "two keycap emoji have digits and no letter, so they aren't names" with scenarios {
+  with_tool(() => {
+    expect run_command("", input: "Chores,1\u{fe0f}\u{20e3},2\u{fe0f}\u{20e3}\nDishes,30,25\n")
+      == mistake(missing_heading)
   })
 }
 
@@ -316,6 +370,14 @@ test "a mistake in the input exits with 1, and one in the command with 2" with s
     expect run_command("", input: "Chores,Ann,Bob\n,1,2")
       == mistake("line 2: the item needs a label")
     expect run_command("x") == refusal("\"x\": no such file or folder")
+  })
+}
+
+test "a bad unit comes after any other wrong option, and before a missing file" with scenarios {
+  with_tool(() => {
+    other = each("--pane 0", "--width 3", "--color --plain", "--sample chores.csv", "--unknown")
+    expect run_command("--unit '' {other}") == run_command(other)
+    expect run_command("missing.csv --unit ''").stderr.contains("--unit must be")
   })
 }
 

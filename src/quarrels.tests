@@ -185,6 +185,24 @@ expect parse("Estate\tAnn\tBob\nCat\t1\t2\n\"\t\t\n\"\t\t") fails Problem.quote_
 expect parse(",Ann,Bob\n{dittos}\",1,2") fails Problem.quote_runs_on(2)
 expect parse(",Ann,Bob\nCat,1,x\n{dittos}") fails Problem.bad_figure(2, "x")
 
+test "broken CSV comes before any other mistake, unless a quote has run on above it" {
+  unclosed = "\"Dog,1,2"
+  expect parse(",Ann,Ann\nCat,1,x\n{unclosed}") fails Problem.bad_csv(_)
+  expect parse(",Ann,Ann\n{dittos}{unclosed}") fails Problem.same_names
+  expect parse(",Ann,Bob\nCat,1,x\n{dittos}{unclosed}") fails Problem.bad_figure(2, "x")
+}
+
+test "a quote that runs on comes in its line's turn, and its row counts as an item" {
+  expect parse(",Ann,Bob\nTotal,1,2\n{dittos}") fails Problem.total_row(2, _)
+  expect parse(",Ann,Bob\n{dittos}Cat,1,x") fails Problem.quote_runs_on(2)
+  expect parse(",Ann,Bob\nCat,1e12,0\nDog,0,1\n{dittos}") fails Problem.quote_runs_on(4)
+}
+
+test "figures at or below a quote that runs on still show which the separator is" {
+  rows = each("\";1;2\n\";3;4", "\";1;2\n\";x;y\nCat;3;4")
+  expect parse("Rent, bills, food, etc;Ann;Bob\n{rows}") fails Problem.quote_runs_on(2)
+}
+
 // What a name, or a figure that's been taken for one, may have in it.
 table Sign     | text: Str | is_letter: Bool | is_digit: Bool {
   latin        | "A"       | true            | false
