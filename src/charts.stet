@@ -12,18 +12,18 @@ import ./wash { Wash, panes_due }
 
 pub type Width = Int where 60 <= it <= 1000
 
-// The picture has an odd width, so that it has a middle column. It's only wider than `max_width` if
-// very long amounts need that. The view has to have passed its `check`.
-pub fn draw(quarrel: Quarrel, max_width: Width, view: View = View {}) -> Picture {
+// The picture has an odd width, so that it has a middle column. It's only wider than `asked_width`
+// if very long amounts need that. The view has to have passed its `check`.
+pub fn draw(quarrel: Quarrel, asked_width: Width, view: View = View {}) -> Picture {
   claim has_all_panes(result, view.hanging(quarrel), scale_for(view.hanging(quarrel), view.pane))
   claim before houses.draw(_, _, opening) { is_honest(opening, quarrel) }
 
   // Some choices have no symmetric answer, such as which way a tied sock points. So a quarrel is
   // always laid out with its names in sorted order, and then turned around if need be.
-  if quarrel.left <= quarrel.right { return lay_out(quarrel, max_width, view) }
+  if quarrel.left <= quarrel.right { return lay_out(quarrel, asked_width, view) }
 
   swapped = quarrel.swapped()
-  chart = lay_out(swapped, max_width, view)
+  chart = lay_out(swapped, asked_width, view)
   spec hanging = view.hanging(quarrel)
   spec turned = view.hanging(swapped)
   proof swapping_hangs_the_same_items(quarrel.items, swapped.items, view)
@@ -68,9 +68,9 @@ proof fn swapping_exchanges_the_panes(items: [Item], swapped: [Item], scale: Sca
   }
 }
 
-pub proof fn swapping_mirrors_the_chart(quarrel: Quarrel, max_width: Width, view: View) {
-  claim if draw(quarrel, max_width, view) returns chart {
-    if draw(quarrel.swapped(), max_width, view) returns swapped {
+pub proof fn swapping_mirrors_the_chart(quarrel: Quarrel, asked_width: Width, view: View) {
+  claim if draw(quarrel, asked_width, view) returns chart {
+    if draw(quarrel.swapped(), asked_width, view) returns swapped {
       swapped == mirrors.reflect(chart)
     }
   }
@@ -80,9 +80,9 @@ pub proof fn swapping_mirrors_the_chart(quarrel: Quarrel, max_width: Width, view
   mirrors.twice_is_the_original()
 }
 
-pub proof fn a_unit_changes_no_panes(quarrel: Quarrel, max_width: Width, view: View) {
-  claim if draw(quarrel, max_width, view) returns chart {
-    if draw(quarrel, max_width, View { ..view, unit: :unitless }) returns plain {
+pub proof fn a_unit_changes_no_panes(quarrel: Quarrel, asked_width: Width, view: View) {
+  claim if draw(quarrel, asked_width, view) returns chart {
+    if draw(quarrel, asked_width, View { ..view, unit: :unitless }) returns plain {
       every glass: Glass { chart.panes(glass) == plain.panes(glass) }
     }
   }
@@ -118,7 +118,7 @@ spec fn has_all_panes(picture: Picture, quarrel: Quarrel, scale: Scale) -> Bool 
   }
 }
 
-fn lay_out(quarrel: Quarrel, max_width: Width, view: View) -> Picture {
+fn lay_out(quarrel: Quarrel, asked_width: Width, view: View) -> Picture {
   claim has_all_panes(result, view.hanging(quarrel), scale_for(view.hanging(quarrel), view.pane))
   claim houses.draw called
   claim before houses.draw(_, _, opening) { opening == agreement.opening(quarrel.totals()) }
@@ -130,7 +130,7 @@ fn lay_out(quarrel: Quarrel, max_width: Width, view: View) -> Picture {
 
   hanging = view.hanging(quarrel)
   scale = scale_for(hanging, view.pane)
-  odd_width = max_width - (1 - max_width % 2)
+  odd_width = asked_width - (1 - asked_width % 2)
   wash_width = wash.min_width(hanging.items, view.unit) + 2 * wall_width
   ground_width = courtyard.min_width(hanging.totals(), view.in_basket(quarrel), view.unit)
   width = max(odd_width, max(wash_width, ground_width))

@@ -1,6 +1,6 @@
 // The shapes of the wash. A garment has exactly the panes that it's given.
 import ./amounts { Glass }
-import ./scales { Panes, max_panes }
+import ./scales { Panes, full_size_garment_panes }
 
 type Kind = sock | shirt | sheet
 
@@ -62,7 +62,7 @@ fn pattern(min_panes: Int, kind: Kind, drawing: Str) -> Pattern {
 }
 
 // A garment with more panes than the usual scale ever gives is a sheet that's cut to fit its room.
-pub fn is_large(size: Int) -> Bool { size > max_panes }
+pub fn is_large(size: Int) -> Bool { size > full_size_garment_panes }
 
 fn pattern_for(size: Int, room: Int) -> Pattern {
   if not is_large(size) {

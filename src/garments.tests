@@ -26,7 +26,7 @@ test "a sock has its color at the top" {
 }
 
 test "at every size, each pane has a spot of its own, and the garment is in one piece" {
-  size = each(0..=max_panes)
+  size = each(0..=full_size_garment_panes)
   garment = sew(each(Panes { violet: size }, Panes { ruby: size }), usual_room)
   expect sketch(garment).count("v") + sketch(garment).count("r") == size
 
@@ -56,7 +56,7 @@ test "a sheet hangs lower at one corner, and has its color down one edge" {
 }
 
 test "up to 24 panes make a sock, up to 67 a shirt, and more a sheet" {
-  size = each(1..=max_panes)
+  size = each(1..=full_size_garment_panes)
   top = sketch(sew(Panes { violet: size }, usual_room)).lines()[0].trim_chars(".")
 
   // Only a shirt has a gap at the top, for the neck.

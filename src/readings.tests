@@ -3,9 +3,10 @@
 
 const wall_width = 12
 
-pub data Glass { ruby: Int, violet: Int, blue: Int }
+// How many panes there are of each color.
+pub data Panes { ruby: Int, violet: Int, blue: Int }
 
-pub fn Glass.total(self) -> Int { @ruby + @violet + @blue }
+pub fn Panes.total(self) -> Int { @ruby + @violet + @blue }
 
 // One garment, and what's written under it.
 pub data Hung {
@@ -13,7 +14,7 @@ pub data Hung {
   offset: Int,        // in half columns, to the right of the middle
   rope: Text,         // the stretch above it, with a - wherever there's no peg
   shape: List<Text>,  // each row of panes
-  glass: Glass,
+  panes: Panes,
   label: Text,
   figures: Text,
 }
@@ -21,7 +22,7 @@ pub data Hung {
 pub data Reading {
   width: Int,
   wash: List<Hung>,
-  bar: Glass,
+  bar: Panes,
   bar_rows: Int,
   totals: Text,
   captions: Text,
@@ -46,8 +47,8 @@ pub fn read(printed: Str) -> Reading {
   Reading {
     width: grid[roof].size,
     wash: read_wash(grid[roof + 4..ground + 1]),
-    bar: count_glass(rows[ground + 1..key].join("")),
-    bar_rows: rows[ground + 1..key].count(row => count_glass(row) != count_glass("")),
+    bar: count_panes(rows[ground + 1..key].join("")),
+    bar_rows: rows[ground + 1..key].count(row => count_panes(row) != count_panes("")),
     totals: rows[key - 1],
     captions: rows[key].words().list().join(" "),
     uncovered: grid[roof + 2..roof + 6].flat_map(row => {
@@ -71,8 +72,8 @@ fn uncovered_halves(house: [Char]) -> Int {
   })
 }
 
-fn count_glass(text: Str) -> Glass {
-  Glass {
+fn count_panes(text: Str) -> Panes {
+  Panes {
     ruby: text.count("\u{2571}"),
     violet: text.count("\u{2573}"),
     blue: text.count("\u{2572}"),
@@ -114,7 +115,7 @@ fn clusters(rows: [List<Char>]) -> List<(Int, Int)> {
 
 // From the rope down come the panes, the label and the figures, with no empty row between them.
 fn read_hung(rows: [Text], rope: Str, line: Int, offset: Int) -> Hung {
-  label = rows.find_where(row => count_glass(row) == count_glass("")) else panic("there's a label")
+  label = rows.find_where(row => count_panes(row) == count_panes("")) else panic("there's a label")
   end = rows.find_where(row => row.is_empty()) else panic("an empty row comes last")
   expect rows[end..].all(row => row.is_empty())
 
@@ -123,7 +124,7 @@ fn read_hung(rows: [Text], rope: Str, line: Int, offset: Int) -> Hung {
     offset,
     rope,
     shape: rows[..label],
-    glass: count_glass(rows[..label].join("")),
+    panes: count_panes(rows[..label].join("")),
     label: rows[label..end - 1].join(" "),
     figures: rows[end - 1],
   }

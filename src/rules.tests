@@ -2,7 +2,7 @@
 // here from the figures, slowly, and with none of the program's code.
 import server/scenarios
 import ./commands { output }
-import ./readings { Glass, Reading }
+import ./readings { Panes, Reading }
 
 // The figures are in millionths.
 data Entry { label: Text, left: Int, right: Int, is_in_basket: Bool = false }
@@ -30,11 +30,11 @@ fn Seed.dispute(self) -> Dispute {
 const one = 1_000_000
 const label_endings: List<Text> = ["", "x", " and all that goes with it", " bins"]
 
-fn entries_of(figures: [(Int, Int)], unit: Int = one) -> List<Entry> {
+fn entries_of(figures: [(Int, Int)], multiplier: Int = one) -> List<Entry> {
   List.filled_by(figures.size, at => Entry {
     label: "no{at}{label_endings[at % label_endings.size]}",
-    left: figures[at].0 * unit,
-    right: figures[at].1 * unit,
+    left: figures[at].0 * multiplier,
+    right: figures[at].1 * multiplier,
   })
 }
 
@@ -84,8 +84,8 @@ fn Dispute.figures(self, entry: Entry) -> Text {
   "{@written(entry.left)} {sign} {@written(entry.right)}"
 }
 
-fn Entry.glass(self, scale: Int) -> Glass {
-  Glass {
+fn Entry.panes(self, scale: Int) -> Panes {
+  Panes {
     ruby: nearest(max(@left - @right, 0), scale),
     violet: nearest(min(@left, @right), scale),
     blue: nearest(max(@right - @left, 0), scale),
@@ -145,7 +145,7 @@ fn Dispute.scale_note(self) -> Text {
 }
 
 fn Entry.loses_color(self, scale: Int) -> Bool {
-  (exact, shown) = (@glass(1), @glass(scale))
+  (exact, shown) = (@panes(1), @panes(scale))
   (exact.ruby > 0 and shown.ruby == 0)
     or (exact.violet > 0 and shown.violet == 0)
     or (exact.blue > 0 and shown.blue == 0)
@@ -176,9 +176,9 @@ fn expect_true_wash(dispute: Dispute, chart: Reading) {
   for entry in dispute.entries {
     found = chart.wash.filter(hung => hung.label == entry.label)
     expect found.size == 1
-    expect found[0].glass == entry.glass(scale)
+    expect found[0].panes == entry.panes(scale)
     expect found[0].figures == dispute.figures(entry)
-    if found[0].glass.total() > 101 { expect_large_sheet(found[0], entry, chart.width) }
+    if found[0].panes.total() > 101 { expect_large_sheet(found[0], entry, chart.width) }
 
     // A tie that's an even number of columns wide has to be half a column off.
     expect (found[0].offset / 2).sign() == (entry.right - entry.left).sign()
@@ -212,10 +212,10 @@ fn expect_wider_gaps_farther_out(dispute: Dispute, chart: Reading) {
 }
 
 fn expect_true_courtyard(dispute: Dispute, chart: Reading) {
-  expect chart.bar == Glass {
-    ruby: chart.wash.sum(hung => hung.glass.ruby),
-    violet: chart.wash.sum(hung => hung.glass.violet),
-    blue: chart.wash.sum(hung => hung.glass.blue),
+  expect chart.bar == Panes {
+    ruby: chart.wash.sum(hung => hung.panes.ruby),
+    violet: chart.wash.sum(hung => hung.panes.violet),
+    blue: chart.wash.sum(hung => hung.panes.blue),
   }
 
   // The bar is as thin as it can be, with two columns to spare at each end.

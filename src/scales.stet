@@ -1,12 +1,13 @@
 // The one scale that turns amounts into panes of glass.
-import ./amounts { Amount, Glass, Split, max_amount }
+import ./amounts { Amount, Glass, Split, max_amount, one }
 
-// The largest figure comes to at most this many panes, before each of its two colors is rounded.
-const largest_figure_panes = 100
+// On the scale that `choose` gives, the largest figure comes to at most this many panes.
+const full_size_figure_panes = 100
 
-pub const max_panes = largest_figure_panes + 1
+// Its garment may have one more, since each of its two colors is rounded alone.
+pub const full_size_garment_panes = full_size_figure_panes + 1
 
-// On a scale that was asked for, a figure may come to this many.
+// On a scale that was asked for, a figure may come to this many. No scale allows more.
 pub const max_figure_panes = 2000
 
 // What one pane is worth.
@@ -41,7 +42,7 @@ pub spec fn is_scale_for(scale: Int, largest: Int) -> Bool {
 pub fn choose(largest: Amount) -> Scale {
   claim is_scale_for(result, largest)
 
-  round_up(largest.ceil_div(largest_figure_panes))
+  round_up(largest.ceil_div(full_size_figure_panes))
 }
 
 // The least that a pane can be asked to be worth, if `largest` is to hang.
@@ -120,8 +121,6 @@ pub proof fn more_is_never_smaller(less: Amount, more: Amount, scale: Scale) {
   claim nearest_panes(less, scale) <= nearest_panes(more, scale)
 }
 
-const one = 1_000_000
-
 expect choose(100 * one) == one
 expect choose(100 * one + 1) == 2 * one
 expect choose(240 * one) == 2_500_000
@@ -144,5 +143,5 @@ test "the largest garment is about half the full size or more, and no more than 
 
   // Just above 200 millionths the scale jumps from 2 to 5, and not to 2.5.
   least = if 200 < largest <= 250 { 40 } else { min(largest, 49) }
-  expect least <= total <= max_panes
+  expect least <= total <= full_size_garment_panes
 }
