@@ -12,6 +12,7 @@ import ./scales { Scale }
 import ./units { Unit }
 import ./views { View }
 
+const tool_name: Literal = "disagreement-line"
 const sample_csv: [u8] = embed "sample.csv"
 
 type PaneWorth { scale: Scale }
@@ -46,9 +47,7 @@ data Options {
   plain: Bool,  // use textures in place of color
 }
   where not (color and plain), "choose one of --color and --plain",
-    not sample or file is none, "choose one of FILE and --sample",
-    unit is not some(text) or units.parse(tidied(text)) is not none,
-    "--unit must be 1 to 20 columns wide"
+    not sample or file is none, "choose one of FILE and --sample"
 
 Options is cli.Cli {
   file as "FILE",
@@ -73,9 +72,11 @@ fn chart_style(options: Options) -> Style {
   if options.plain or terminal.palette(:output) is :plain | :no_color { :plain } else { :colored }
 }
 
+// Unlike --pane, this can't be left to a type that's FromText. Only an AnyText may begin with a
+// dash, and a bad unit is reported after every other wrong option.
 fn chart_unit(options: Options) -> Unit {
   text = options.unit else return :unitless
-  units.parse(tidied(text)) else panic("the unit was checked when read")
+  units.parse(tidied(text)) else fail cli.invalid(tool_name, "--unit must be 1 to 20 columns wide")
 }
 
 fn chart_view(options: Options) -> View {
@@ -84,7 +85,7 @@ fn chart_view(options: Options) -> View {
 }
 
 fn report(exit_code: u8, message: Str) -> u8 {
-  io.report(exit_code, "disagreement-line: {system.unquoted_line(message)}")
+  io.report(exit_code, "{tool_name}: {system.unquoted_line(message)}")
 }
 
 fn read_input(options: Options) -> List<u8> {
@@ -99,12 +100,12 @@ fn read_input(options: Options) -> List<u8> {
 }
 
 fn main() -> u8 {
-  options = cli.read<Options>("disagreement-line") catch e { return cli.report(e) }
+  options = cli.read<Options>(tool_name) catch e { return cli.report(e) }
+  view = chart_view(options) catch e { return cli.report(e) }
+
   input = read_input(options) catch e { return report(2, "{e}") }
   given = quarrels.parse(input) catch problem { return report(1, problem.message()) }
   quarrel = if options.swap { given.swapped() } else { given }
-
-  view = chart_view(options)
   view.check(quarrel) catch refusal { return report(2, refusal.message()) }
 
   style = chart_style(options)
