@@ -1,6 +1,8 @@
 import csv
 import unicode
 import ./amounts { Glass }
+import ./inputs
+import ./labels
 import ./paints { Paint }
 import ./pictures { Cell }
 import ./printing
@@ -172,7 +174,7 @@ test "in a crowd, each label is still on its own side" (entries: Entries, width:
 test "a long title is there in full, and so is each name, at the roof and under the bar" {
   size = each(1, 13, 14, 27, 28, 57, 58, 200)
   heading = "{"Q".repeat(size)},{"X".repeat(size)},{"語".repeat(size)}"
-  picture = draw(quarrels.parse("{heading}\nCat,1,2"), each(60, 61, 63, 65, 80))
+  picture = draw(inputs.parse("{heading}\nCat,1,2"), each(60, 61, 63, 65, 80))
   text = plain_rows(picture).join("\n")
   expect (text.count("Q"), text.count("X"), text.count("語")) == (size, 2 * size, 2 * size)
 }
@@ -180,7 +182,7 @@ test "a long title is there in full, and so is each name, at the roof and under 
 test "a long label in the basket is wrapped, and is there in full" {
   label = each("Q".repeat(200), "QQQQ ".repeat(49) + "QQQQ")
   picture =
-    draw(quarrels.parse(",Ann,Bob\nCat,1,2\n{label},3,4"), 60, View { basket: Set.of([label]) })
+    draw(inputs.parse(",Ann,Bob\nCat,1,2\n{label},3,4"), 60, View { basket: Set.of([label]) })
   text = plain_rows(picture).join("\n")
   expect picture.width == 59 and text.count("Q") == 200
 }
@@ -233,7 +235,7 @@ test "swapping the neighbors mirrors every cell and exchanges the colors" (
 
 test "whoever is named first is ruby, and on the left" {
   (first, second) = each(("Ann", "Bob"), ("Bob", "Ann"))
-  picture = draw(quarrels.parse(",{first},{second}\nCat,70,30"), 80)
+  picture = draw(inputs.parse(",{first},{second}\nCat,70,30"), 80)
   text = plain_rows(picture).join("\n")
   expect text.words().list()[..2] == [first, second]
   expect text.contains("70 > 30")
@@ -257,12 +259,12 @@ test "whatever text is accepted can be drawn" (
     writer.write_row([item.label, amounts.format(item.left), amounts.format(item.right)])
   }
 
-  quarrel = quarrels.parse(writer.take_text()) catch _ { return }
+  quarrel = inputs.parse(writer.take_text()) catch _ { return }
   expect_safe_to_print(draw(quarrel, width))
 }
 
 test "each ray is the color of the glass that it falls on" {
-  picture = draw(quarrels.parse(",Ann,Bob\nCat,100,0\nDog,100,100\nFern,0,100"), 80)
+  picture = draw(inputs.parse(",Ann,Bob\nCat,100,0\nDog,100,100\nFern,0,100"), 80)
   rays = picture.rows.last_where(row => row.any(cell => cell.mark == :stroke('┊')))
     else panic("there are rays")
   var inks = rays.filter(cell => cell.mark == :stroke('┊')).map(cell => cell.ink)
@@ -276,7 +278,7 @@ const long_unit = "hours_every_weekend."
 // chart's width and its rows of text.
 fn with_long_unit(rows: Str) -> (Int, List<Text>) {
   view = View { basket: Set.of(["House"]), unit: :other(long_unit) }
-  picture = draw(quarrels.parse(",Ann,Bob\n{rows}"), 60, view)
+  picture = draw(inputs.parse(",Ann,Bob\n{rows}"), 60, view)
   (picture.width, plain_rows(picture))
 }
 
@@ -302,6 +304,6 @@ test "the chart widens just enough to keep the totals apart" {
 
 test "whatever unit is accepted can be drawn" (entries: Entries, text: Text, request: Request) {
   quarrel = quarrel_of(entries)
-  unit = units.parse(quarrels.printable(text)) else return
+  unit = units.parse(labels.printable(text)) else return
   expect_safe_to_print(draw(quarrel, 60, View { ..request.view(quarrel), unit }))
 }

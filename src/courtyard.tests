@@ -1,3 +1,5 @@
+import ./inputs
+
 test "the bar is one block, with ruby on the left and blue on the right" (
   wash: List<(u8, u8, u8)>,
 ) {
@@ -9,7 +11,7 @@ test "the bar is one block, with ruby on the left and blue on the right" (
 }
 
 fn note_for(rows: Str, scale: Scale) -> Text {
-  scale_note(quarrels.parse(",Ann,Bob\n{rows}"), scale, :unitless)
+  scale_note(inputs.parse(",Ann,Bob\n{rows}"), scale, :unitless)
 }
 
 expect note_for("Cat,3,4.5", 500_000) == "One pane is worth 0.5."
@@ -20,6 +22,6 @@ expect note_for("Cat,3,4.5", 1_000_000)
 test "the note keeps every period of the unit, and adds one only if there's none at its end" {
   (name, ending) =
     each(("hrs.", "hrs."), ("sq. ft", "sq. ft."), ("or so...", "or so..."), (".", "."))
-  quarrel = quarrels.parse(",Ann,Bob\nCat,3,4")
+  quarrel = inputs.parse(",Ann,Bob\nCat,3,4")
   expect scale_note(quarrel, 1_000_000, :other(name)) == "One pane is worth 1 {ending}"
 }

@@ -1,6 +1,10 @@
-// Breaks text into rows, losing none of it.
+// Makes people's text fit to print, and breaks it into rows, losing none of it.
+import printf
 import unicode
 import unicode/wrapping
+
+// Returns the text as one line of single-spaced words, with nothing that could steer a terminal.
+pub fn printable(text: Str) -> Text { printf.replace_control_chars(unicode.words(text).join(" ")) }
 
 // Fills rows up to `width` columns. A longer word has a row to itself, and is only broken if it's
 // wider than `max_width`.

@@ -6,8 +6,9 @@ import terminal
 import unix { Terminal }
 import ./amounts
 import ./charts { Width }
+import ./inputs
+import ./labels
 import ./printing { Style }
-import ./quarrels
 import ./scales { Scale }
 import ./units { Unit }
 import ./views { View }
@@ -25,13 +26,13 @@ PaneWorth is FromText {
   misfit = "must be a plain number above 0, up to a trillion, with at most 6 decimals"
 
   fn read(text: Str) -> PaneWorth? {
-    PaneWorth { scale: try Scale.of(try amounts.parse(quarrels.printable(text))) }
+    PaneWorth { scale: try Scale.of(try amounts.parse(labels.printable(text))) }
   }
 }
 
 // Returns the argument as it would read if it were a label in the input.
 fn tidied(argument: cli.AnyText) -> Text {
-  quarrels.printable(system.raw_name_bytes(argument.text()).utf8_lossy())
+  labels.printable(system.raw_name_bytes(argument.text()).utf8_lossy())
 }
 
 // Hangs two people's figures on one clothesline, and shows how much they already agree.
@@ -104,7 +105,7 @@ fn main() -> u8 {
   view = chart_view(options) catch e { return cli.report(e) }
 
   input = read_input(options) catch e { return report(2, "{e}") }
-  given = quarrels.parse(input) catch problem { return report(1, problem.message()) }
+  given = inputs.parse(input) catch problem { return report(1, problem.message()) }
   quarrel = if options.swap { given.swapped() } else { given }
   view.check(quarrel) catch refusal { return report(2, refusal.message()) }
 

@@ -1,8 +1,7 @@
+import ./inputs
+
 fn warning_for(rows: Str, pane: Str) -> Text? {
-  warning(
-    quarrels.parse(",Ann,Bob\n{rows}").items,
-    amounts.parse(pane) else panic("it's an amount"),
-  )
+  warning(inputs.parse(",Ann,Bob\n{rows}").items, amounts.parse(pane) else panic("it's an amount"))
 }
 
 const one_item = "1 item has a color too small for a pane."
