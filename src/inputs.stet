@@ -2,8 +2,8 @@
 import csv
 import unicode
 import ./amounts { Amount }
-import ./labels
 import ./quarrels { Item, Quarrel }
+import ./tables { Row }
 
 pub type Problem =
   | not_utf8
@@ -37,23 +37,57 @@ pub fn Problem.message(self) -> Text {
   }
 }
 
-// Reads a row of headings, and then a row for each item.
+// Reads a row of headings, and then a row for each item. Only the first mistake is reported, in the
+// order of the steps below.
 pub fn parse(input: [u8]) -> Quarrel {
+  // The input has to be text, and CSV.
   text = input.utf8() else fail Problem.not_utf8
-  rows = read_rows(text, find_separator(text)) catch e { fail Problem.bad_csv(e) }
-  heading = rows.first() else fail Problem.no_names
-  (title, left, right) = heading.three_cells()
+  given = tables.read(text)
+  if given.flaw is some(:bad_csv(error)) { fail Problem.bad_csv(error) }
+
+  // Each line has its turn, down to any quote that runs on.
+  is_alone = given.rows.size == 2 and given.flaw is none
+  var heading: Heading? = none, items = List<Item>()
+  for row in given.rows {
+    if heading is none { heading = read_heading(row) } else { items.push(read_item(row, is_alone)) }
+  }
+
+  if given.flaw is some(:run_on_quote(line)) { fail Problem.quote_runs_on(line) }
+
+  // Together, the lines have to make a quarrel.
+  Heading { title, left, right } = heading else fail Problem.no_names
+  if items.is_empty() { fail Problem.no_items }
+  if amounts.add_up(items.map(item => item.split())) is none { fail Problem.total_too_large }
+
+  Quarrel { title, left, right, items }
+}
+
+type Heading { title: Text, left: Text, right: Text }
+
+fn read_heading(row: Row) -> Heading {
+  (title, left, right) = three_cells(row)
   if look_like_figures(left, right) or is_invisible(left) or is_invisible(right) {
     fail Problem.no_names
   }
 
   if left == right { fail Problem.same_names }
+  Heading { title, left, right }
+}
 
-  items = rows[1..].map(row => row.item(is_alone: rows.size == 2))
-  if items.is_empty() { fail Problem.no_items }
-  if amounts.add_up(items.map(item => item.split())) is none { fail Problem.total_too_large }
+fn read_item(row: Row, is_alone: Bool) -> Item {
+  (label, left, right) = three_cells(row)
+  if is_invisible(label) { fail Problem.no_label(row.line) }
+  if is_total(label) and not is_alone { fail Problem.total_row(row.line, label) }
+  Item { label, left: read_figure(left, row.line), right: read_figure(right, row.line) }
+}
 
-  Quarrel { title, left, right, items }
+fn three_cells(row: Row) -> (Text, Text, Text) {
+  [label, left, right] = row.cells else fail Problem.wrong_cell_count(row.line, row.cells.size)
+  (label, left, right)
+}
+
+fn read_figure(cell: Str, line: Int) -> Amount {
+  amounts.parse(cell) else fail Problem.bad_figure(line, cell)
 }
 
 // Such names belong to an item whose heading was forgotten, and it mustn't vanish from the chart.
@@ -65,72 +99,9 @@ fn look_like_figures(left: Str, right: Str) -> Bool {
   characters.any(c => c is '0'..='9') and not characters.any(c => unicode.is_letter(c))
 }
 
-type Row { line: Int, cells: List<Text>, has_run_on_quote: Bool }
-
-// Words can have any separator in them, but only the real one comes between two figures. If there
-// are no such figures, the text will be refused, and a guess is enough to say why.
-fn find_separator(text: Str) -> csv.Separator {
-  guess = csv.guess_separator(text)
-  for separator in [guess, ',', ';', '\t', '|'] {
-    rows = read_rows(text, separator) catch _ { continue }
-    if rows.any(row => row.has_two_figures()) { return separator }
-  }
-
-  guess
-}
-
-// Leaves out the rows that have nothing in them.
-fn read_rows(text: Str, separator: csv.Separator) -> List<Row> {
-  leniency = csv.Leniency { quotes: :allow_bare, trim_around_quotes: true }
-  strict = csv.repair(text, separator, leniency)
-  var reader = csv.reader(strict, separator), rows = List<Row>()
-  loop {
-    has_row = reader.next() catch error {
-      // The earlier quote is the one to report, as with the first of three ditto marks.
-      if rows.any(row => row.has_run_on_quote) { return rows }
-      fail error
-    }
-
-    if not has_row { return rows }
-
-    cells = reader.row.map(cell => labels.printable(cell))
-    has_run_on_quote = reader.row.any(cell => runs_on(cell, separator))
-    if has_run_on_quote or cells.any(cell => not cell.is_empty()) {
-      rows.push(Row { line: reader.line, cells, has_run_on_quote })
-    }
-  }
-}
-
-// True if the cell may have swallowed an item's line. Pass it before it's made printable, which
-// turns tabs and line breaks into spaces.
-fn runs_on(cell: Str, separator: csv.Separator) -> Bool {
-  (cell.has('\n') or cell.has('\r')) and cell.bytes.count(c => c == separator) >= 2
-}
-
-fn Row.has_two_figures(self) -> Bool {
-  @cells.size == 3 and @cells[1..].all(cell => amounts.parse(cell) is not none)
-}
-
-fn Row.three_cells(self) -> (Text, Text, Text) {
-  if @has_run_on_quote { fail Problem.quote_runs_on(@line) }
-  [label, left, right] = @cells else fail Problem.wrong_cell_count(@line, @cells.size)
-  (label, left, right)
-}
-
-fn Row.item(self, is_alone: Bool) -> Item {
-  (label, left, right) = @three_cells()
-  if is_invisible(label) { fail Problem.no_label(@line) }
-  if is_total(label) and not is_alone { fail Problem.total_row(@line, label) }
-  Item { label, left: @figure(left), right: @figure(right) }
-}
-
 // A spreadsheet's total would count the items again, and as shared wherever their gaps cancel out.
 fn is_total(label: Str) -> Bool {
   label.lower_ascii() is "total" | "totals" | "subtotal" | "grand total"
-}
-
-fn Row.figure(self, cell: Str) -> Amount {
-  amounts.parse(cell) else fail Problem.bad_figure(@line, cell)
 }
 
 fn is_invisible(text: Str) -> Bool {
