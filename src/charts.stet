@@ -1,6 +1,7 @@
 // Puts the whole scene together.
 import ./agreement
 import ./amounts { Glass }
+import ./areas { panes_due }
 import ./courtyard
 import ./houses { wall_width }
 import ./mirrors
@@ -8,7 +9,7 @@ import ./pictures { Picture }
 import ./quarrels { Item, Quarrel }
 import ./scales { Scale }
 import ./views { View }
-import ./wash { Wash, panes_due }
+import ./wash { Wash }
 
 pub type Width = Int where 60 <= it <= 1000
 

@@ -1,6 +1,7 @@
 // The ground: the bar that the sunlight lays there, and the totals, basket and notes under it.
 import ./agreement
 import ./amounts { Amount, Glass, Split }
+import ./figures
 import ./garments { Pane, Spot }
 import ./labels
 import ./paints
@@ -10,7 +11,6 @@ import ./scales { Panes, Scale }
 import ./units { Unit }
 import ./views { View }
 import ./warnings
-import ./wash
 
 const ray_rows = 2
 
@@ -97,7 +97,7 @@ fn draw_ray(edit picture: Picture, column: Int, bar_top: Int, glass: Glass) {
 
 // The least odd width of chart that has room for the totals, and for the figures in the basket.
 pub fn min_width(totals: Split, basket: [Item], unit: Unit) -> Int {
-  widest = basket.map(item => wash.figures_width(item, unit)).max() else 0
+  widest = basket.map(item => figures.width(item, unit)).max() else 0
   var width = widest / 2 * 2 + 1
   while not totals_fit(totals, unit, width) { width += 2 }
   width
@@ -159,7 +159,7 @@ fn draw_basket(edit picture: Picture, items: [Item], unit: Unit) {
   for item in items {
     picture.add_paragraph(item.label, :chalk, :ground)
     row = picture.add_rows(1, :ground)
-    wash.draw_figures(edit picture, picture.middle(), row, item, unit)
+    figures.draw(edit picture, picture.middle(), row, item, unit)
   }
 
   _ = picture.add_rows(1, :ground)

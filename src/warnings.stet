@@ -1,9 +1,9 @@
 // The warning that some color is too small for a pane, and what to try instead.
 import ./amounts { Amount }
+import ./areas { panes_for }
 import ./quarrels { Item }
 import ./scales { Scale }
 import ./views { fits }
-import ./wash { panes_for }
 
 // True if the item has a color that's above zero, and the wash gives it no pane.
 spec fn loses_color(item: Item, scale: Scale) -> Bool {

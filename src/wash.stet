@@ -1,10 +1,12 @@
 // The lines between the houses, and the garments and labels that hang on them.
 import ./amounts { Glass }
+import ./areas { panes_due, panes_for }
+import ./figures
 import ./garments { Garment, Pane, Spot }
 import ./labels
 import ./lines { Span, Wish }
 import ./paints { Shade }
-import ./pictures { Picture, has_same_panes }
+import ./pictures { Picture }
 import ./quarrels { Item }
 import ./scales { Panes, Scale }
 import ./units { Unit }
@@ -27,16 +29,12 @@ type Hanging {
     @garment.panes.count(pane => pane.glass == glass) == @panes.of_glass(glass)
   }
 
-fn Hanging.lettering_width(self) -> Int { max(labels.widest(@label), figures_width(@item, @unit)) }
+fn Hanging.lettering_width(self) -> Int { max(labels.widest(@label), figures.width(@item, @unit)) }
 
 fn Hanging.width(self) -> Int { max(@garment.width, @lettering_width()) }
 
 // The garment, then its label, then a row for the figures.
 fn Hanging.height(self) -> Int { @garment.height + @label.size + 1 }
-
-pub fn figures_width(item: Item, unit: Unit) -> Int {
-  unit.width(item.left) + " = ".size + unit.width(item.right)
-}
 
 // Only a tie can take the whole rope, since anything else has to hang to one side.
 fn least_distance(item: Item) -> Int {
@@ -49,7 +47,7 @@ pub type Wash { hangings: List<Hanging>, half_rope: Int }
 // True if the item's figures stay on the rope when they're as near the middle as it may hang.
 spec fn has_room(item: Item, unit: Unit, half_rope: Int) -> Bool {
   spec distance = if item.left == item.right { 0 } else { 3 }
-  distance + figures_width(item, unit) / 2 <= half_rope
+  distance + figures.width(item, unit) / 2 <= half_rope
 }
 
 // The least room that the items' figures need between the walls. Labels and garments are made to
@@ -61,23 +59,8 @@ pub fn min_width(items: [Item], unit: Unit) -> Int {
       == every item in items { has_room(item, unit, half_rope) }
   }
 
-  half_rope = items.map(item => least_distance(item) + figures_width(item, unit) / 2).max() else 0
+  half_rope = items.map(item => least_distance(item) + figures.width(item, unit) / 2).max() else 0
   2 * (fitting_width + half_rope) + 1
-}
-
-// The panes of that glass which the item's figures call for.
-pub spec fn panes_for(item: Item, scale: Scale, glass: Glass) -> Int {
-  amount = match glass {
-    :ruby => max(item.left - item.right, 0)
-    :violet => min(item.left, item.right)
-    :blue => max(item.right - item.left, 0)
-  }
-
-  (amount + scale / 2) / scale
-}
-
-pub spec fn panes_due(items: [Item], scale: Scale, glass: Glass) -> Int {
-  items.sum(item => panes_for(item, scale, glass))
 }
 
 // `width` is the room between the walls, which is odd.
@@ -266,7 +249,7 @@ fn Hanging.draw(self, edit picture: Picture, rope_row: Int) {
     picture.write_centered(center, label_row + at, text, :scenery(:chalk))
   }
 
-  draw_figures(edit picture, center, label_row + @label.size, @item, @unit)
+  figures.draw(edit picture, center, label_row + @label.size, @item, @unit)
 }
 
 fn draw_garment(edit picture: Picture, center: Int, rope_row: Int, garment: Garment) {
@@ -301,15 +284,4 @@ fn glow(garment: Garment, pane: Pane) -> Shade {
   across = (2 * pane.spot.column + 1 - garment.width).abs() * 10 / garment.width
   down = (2 * pane.spot.row + 1 - garment.height).abs() * 10 / garment.height
   paints.glass_shade(20 - across - down, pane.spot.column, pane.spot.row)
-}
-
-pub fn draw_figures(edit picture: Picture, center: Int, row: Int, item: Item, unit: Unit) {
-  claim has_same_panes(picture, old picture)
-
-  sign = if item.left > item.right { ">" } else if item.left < item.right { "<" } else { "=" }
-  start = center - figures_width(item, unit) / 2
-  sign_column = start + unit.width(item.left) + 1
-  picture.write(start, row, unit.format(item.left), :tinted(:ruby, :lettering))
-  picture.draw(sign_column, row, sign, :scenery(:faint))
-  picture.write(sign_column + 2, row, unit.format(item.right), :tinted(:blue, :lettering))
 }

@@ -1,7 +1,7 @@
 // Returns the offset and the width of what hangs on each line, at one millionth a pane, between the
 // walls of an 80-column chart.
-fn spans(figures: [(Int, Int)]) -> List<List<(Int, Int)>> {
-  items = figures.map(((left, right)) => Item { label: "Cat", left, right })
+fn spans(pairs: [(Int, Int)]) -> List<List<(Int, Int)>> {
+  items = pairs.map(((left, right)) => Item { label: "Cat", left, right })
   Wash(items, 1, :unitless, 55)
     .arrange()
     .map(line => line.map(hanging => (hanging.offset, hanging.width())))
