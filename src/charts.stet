@@ -7,6 +7,7 @@ import ./houses { wall_width }
 import ./mirrors
 import ./pictures { Picture }
 import ./quarrels { Item, Quarrel }
+import ./ropes { Rope }
 import ./scales { Scale }
 import ./views { View }
 import ./wash { Wash }
@@ -132,14 +133,14 @@ fn lay_out(quarrel: Quarrel, asked_width: Width, view: View) -> Picture {
   hanging = view.hanging(quarrel)
   scale = scale_for(hanging, view.pane)
   odd_width = asked_width - (1 - asked_width % 2)
-  wash_width = wash.min_width(hanging.items, view.unit) + 2 * wall_width
+  wash_width = ropes.min_width(hanging.items, view.unit) + 2 * wall_width
   ground_width = courtyard.min_width(hanging.totals(), view.in_basket(quarrel), view.unit)
   width = max(odd_width, max(wash_width, ground_width))
-  laundry = Wash(hanging.items, scale, view.unit, width - 2 * wall_width)
+  laundry = Wash(hanging.items, scale, view.unit, Rope(width - 2 * wall_width))
 
   var picture = Picture { width }
   roof_row = houses.draw_sky(edit picture, quarrel)
-  laundry.draw(edit picture, wall_width)
+  laundry.draw(edit picture)
   houses.draw(edit picture, roof_row, opening_for(quarrel))
   courtyard.draw(edit picture, quarrel, view, laundry.panes(), scale)
   picture

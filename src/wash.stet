@@ -4,18 +4,16 @@ import ./areas { panes_due, panes_for }
 import ./figures
 import ./garments { Garment, Pane, Spot }
 import ./labels
-import ./lines { Span, Wish }
+import ./lines { Wish }
 import ./paints { Shade }
 import ./pictures { Picture }
 import ./quarrels { Item }
+import ./ropes { Rope }
 import ./scales { Panes, Scale }
 import ./units { Unit }
 
 const label_width = 12
 const max_word_width = 21
-
-// The columns at each end of a line that its pulley or hook takes up.
-const fitting_width = 2
 
 type Hanging {
   item: Item,
@@ -36,35 +34,9 @@ fn Hanging.width(self) -> Int { max(@garment.width, @lettering_width()) }
 // The garment, then its label, then a row for the figures.
 fn Hanging.height(self) -> Int { @garment.height + @label.size + 1 }
 
-// Only a tie can take the whole rope, since anything else has to hang to one side.
-fn least_distance(item: Item) -> Int {
-  if item.left == item.right { 0 } else { lines.min_distance }
-}
+pub type Wash { hangings: List<Hanging>, rope: Rope }
 
-// The rope runs for `half_rope` columns on each side of the middle one.
-pub type Wash { hangings: List<Hanging>, half_rope: Int }
-
-// True if the item's figures stay on the rope when they're as near the middle as it may hang.
-spec fn has_room(item: Item, unit: Unit, half_rope: Int) -> Bool {
-  spec distance = if item.left == item.right { 0 } else { 3 }
-  distance + figures.width(item, unit) / 2 <= half_rope
-}
-
-// The least room that the items' figures need between the walls. Labels and garments are made to
-// fit even the narrowest chart.
-pub fn min_width(items: [Item], unit: Unit) -> Int {
-  claim result % 2 == 1
-  claim every half_rope: Size {
-    (result <= 2 * (fitting_width + half_rope) + 1)
-      == every item in items { has_room(item, unit, half_rope) }
-  }
-
-  half_rope = items.map(item => least_distance(item) + figures.width(item, unit) / 2).max() else 0
-  2 * (fitting_width + half_rope) + 1
-}
-
-// `width` is the room between the walls, which is odd.
-pub fn Wash.new(items: [Item], scale: Scale, unit: Unit, width: Int) -> Wash {
+pub fn Wash.new(items: [Item], scale: Scale, unit: Unit, rope: Rope) -> Wash {
   claim result.panes().size == items.size and every at, item in items {
     every glass: Glass {
       result.panes()[at].of_glass(glass) == panes_for(item, scale, glass)
@@ -75,15 +47,13 @@ pub fn Wash.new(items: [Item], scale: Scale, unit: Unit, width: Int) -> Wash {
     result.panes().sum(panes => panes.of_glass(glass)) == panes_due(items, scale, glass)
   }
 
-  rope = width - 2 * fitting_width
   hangings = items.map(item => {
     panes = scales.measure(item.split(), scale)
     label = labels.wrap(item.label, label_width, max_word_width)
-    room = rope - 2 * least_distance(item)
-    Hanging { item, unit, panes, garment: garments.sew(panes, room), label }
+    Hanging { item, unit, panes, garment: garments.sew(panes, rope.room_for(item)), label }
   })
 
-  Wash { hangings, half_rope: rope / 2 }
+  Wash { hangings, rope }
 }
 
 // The panes in each garment.
@@ -100,20 +70,11 @@ fn Wash.reach(self) -> u16 {
     }
   })
 
-  // A tie may fill the rope, and the items on other lines still have to hang to their sides.
-  u16(max(@half_rope - (widths.max() else 0) / 2, lines.min_distance))
-}
-
-// Brings a large sheet in from `offset`, as far as it takes to stay on the rope.
-fn Wash.span_on_rope(self, offset: Int, width: Size) -> Span {
-  farthest = @half_rope - width / 2
-  if offset != 0 and farthest < lines.min_distance { panic("an item has room to hang to one side") }
-
-  Span { offset: offset.clamp(-farthest, farthest), width }
+  @rope.reach(widths.max() else 0)
 }
 
 // Adds the lines below what's there. The pulley line comes first, and takes two extra rows.
-pub fn Wash.draw(self, edit picture: Picture, wall_width: Int) {
+pub fn Wash.draw(self, edit picture: Picture) {
   claim every glass: Glass {
     picture.panes(glass)
       == (old picture).panes(glass) + @panes().sum(panes => panes.of_glass(glass))
@@ -127,9 +88,9 @@ pub fn Wash.draw(self, edit picture: Picture, wall_width: Int) {
     }
 
     rope_row = if index == 0 {
-      draw_pulley_line(edit picture, wall_width)
+      @rope.draw_pulley_line(edit picture)
     } else {
-      draw_extra_line(edit picture, wall_width)
+      @rope.draw_extra_line(edit picture)
     }
 
     height = line.map(hanging => hanging.height()).max() else panic("no line is left empty")
@@ -174,7 +135,7 @@ fn Wash.arrange(self) -> List<List<Hanging>> {
   hangings = @hangings.sorted_by(hanging => -hanging.item.gap())
   offsets = lines.offsets(hangings.map(hanging => hanging.item), @reach())
   wanted = List.filled_by(offsets.size, at => Wish {
-    span: @span_on_rope(offsets[at], hangings[at].width()),
+    span: @rope.span_for(hangings[at].item, offsets[at], hangings[at].width()),
     gap: hangings[at].item.gap(),
   })
 
@@ -214,26 +175,6 @@ fn add_to_line(edit arranged: List<List<Hanging>>, index: Size, take hanging: Ha
 
   arranged.grow_to(index + 1, [])
   arranged[index].push(hanging)
-}
-
-// Returns the row of the lower strand, which the wash hangs from.
-fn draw_pulley_line(edit picture: Picture, wall_width: Int) -> Int {
-  top = picture.add_rows(3, :sky)
-  inner_width = picture.width - 2 * (wall_width + fitting_width)
-  strand = "─".repeat(inner_width)
-  picture.draw(wall_width + 1, top, "╭{strand}╮", :scenery(:rope))
-  picture.draw(picture.middle(), top, "◆", :scenery(:peg))
-  picture.draw(wall_width, top + 1, "━◉{" ".repeat(inner_width)}◉━", :scenery(:trim))
-  picture.draw(wall_width + 1, top + 2, "╰{strand}╯", :scenery(:rope))
-  top + 2
-}
-
-fn draw_extra_line(edit picture: Picture, wall_width: Int) -> Int {
-  row = picture.add_rows(1, :sky)
-  strand = "─".repeat(picture.width - 2 * (wall_width + fitting_width))
-  picture.draw(wall_width, row, "━○{strand}○━", :scenery(:trim))
-  picture.draw(wall_width + fitting_width, row, strand, :scenery(:rope))
-  row
 }
 
 fn Hanging.draw(self, edit picture: Picture, rope_row: Int) {

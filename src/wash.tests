@@ -2,7 +2,7 @@
 // walls of an 80-column chart.
 fn spans(pairs: [(Int, Int)]) -> List<List<(Int, Int)>> {
   items = pairs.map(((left, right)) => Item { label: "Cat", left, right })
-  Wash(items, 1, :unitless, 55)
+  Wash(items, 1, :unitless, Rope(55))
     .arrange()
     .map(line => line.map(hanging => (hanging.offset, hanging.width())))
 }
