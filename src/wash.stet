@@ -1,38 +1,13 @@
-// The lines between the houses, and the garments and labels that hang on them.
+// Arranges the items on the lines between the houses, and adds those lines to the picture.
 import ./amounts { Glass }
 import ./areas { panes_due, panes_for }
-import ./figures
-import ./garments { Garment, Pane, Spot }
-import ./labels
+import ./hangings { Hanging }
 import ./lines { Wish }
-import ./paints { Shade }
 import ./pictures { Picture }
 import ./quarrels { Item }
 import ./ropes { Rope }
 import ./scales { Panes, Scale }
 import ./units { Unit }
-
-const label_width = 12
-const max_word_width = 21
-
-type Hanging {
-  item: Item,
-  unit: Unit,
-  panes: Panes,
-  garment: Garment,
-  label: List<Text>,
-  offset: Int = 0,
-}
-  claim every glass: Glass {
-    @garment.panes.count(pane => pane.glass == glass) == @panes.of_glass(glass)
-  }
-
-fn Hanging.lettering_width(self) -> Int { max(labels.widest(@label), figures.width(@item, @unit)) }
-
-fn Hanging.width(self) -> Int { max(@garment.width, @lettering_width()) }
-
-// The garment, then its label, then a row for the figures.
-fn Hanging.height(self) -> Int { @garment.height + @label.size + 1 }
 
 pub type Wash { hangings: List<Hanging>, rope: Rope }
 
@@ -47,13 +22,7 @@ pub fn Wash.new(items: [Item], scale: Scale, unit: Unit, rope: Rope) -> Wash {
     result.panes().sum(panes => panes.of_glass(glass)) == panes_due(items, scale, glass)
   }
 
-  hangings = items.map(item => {
-    panes = scales.measure(item.split(), scale)
-    label = labels.wrap(item.label, label_width, max_word_width)
-    Hanging { item, unit, panes, garment: garments.sew(panes, rope.room_for(item)), label }
-  })
-
-  Wash { hangings, rope }
+  Wash { hangings: items.map(item => Hanging(item, scale, unit, rope.room_for(item))), rope }
 }
 
 // The panes in each garment.
@@ -63,11 +32,7 @@ pub fn Wash.panes(self) -> List<Panes> { @hangings.map(hanging => hanging.panes)
 // crowd all the small things into the middle.
 fn Wash.reach(self) -> u16 {
   widths = @hangings.map(hanging => {
-    if garments.is_large(hanging.panes.total()) {
-      hanging.lettering_width()
-    } else {
-      hanging.width()
-    }
+    if hanging.is_large_sheet() { hanging.lettering_width() } else { hanging.width() }
   })
 
   @rope.reach(widths.max() else 0)
@@ -107,8 +72,8 @@ fn draw_hangings(edit picture: Picture, line: [Hanging], rope_row: Int) {
   for hanging in line { hanging.draw(edit picture, rope_row) }
 }
 
-spec fn panes_in(hangings: [Hanging], glass: Glass) -> Int {
-  hangings.sum(hanging => hanging.panes.of_glass(glass))
+spec fn panes_in(hung: [Hanging], glass: Glass) -> Int {
+  hung.sum(hanging => hanging.panes.of_glass(glass))
 }
 
 // Each item is on the side of its higher figure, and farther out than any with a narrower gap.
@@ -132,11 +97,11 @@ fn Wash.arrange(self) -> List<List<Hanging>> {
   claim result.sum(line => line.size) == @hangings.size
   claim every line in result { is_in_order(line) }
 
-  hangings = @hangings.sorted_by(hanging => -hanging.item.gap())
-  offsets = lines.offsets(hangings.map(hanging => hanging.item), @reach())
+  sorted = @hangings.sorted_by(hanging => -hanging.item.gap())
+  offsets = lines.offsets(sorted.map(hanging => hanging.item), @reach())
   wanted = List.filled_by(offsets.size, at => Wish {
-    span: @rope.span_for(hangings[at].item, offsets[at], hangings[at].width()),
-    gap: hangings[at].item.gap(),
+    span: @rope.span_for(sorted[at].item, offsets[at], sorted[at].width()),
+    gap: sorted[at].item.gap(),
   })
 
   var arranged = List<List<Hanging>>()
@@ -146,19 +111,19 @@ fn Wash.arrange(self) -> List<List<Hanging>> {
       every hung in line {
         any i in 0..at {
           places[i].line == index
-            and hung.item == hangings[i].item
+            and hung.item == sorted[i].item
             and hung.offset == places[i].span.offset
         }
       }
     }
 
     invariant every glass: Glass {
-      arranged.sum(line => panes_in(line, glass)) == panes_in(hangings[..at], glass)
+      arranged.sum(line => panes_in(line, glass)) == panes_in(sorted[..at], glass)
     }
 
     invariant arranged.sum(line => line.size) == at
 
-    add_to_line(edit arranged, place.line, Hanging { ..hangings[at], offset: place.span.offset })
+    add_to_line(edit arranged, place.line, sorted[at].moved_to(place.span.offset))
   }
 
   arranged
@@ -175,54 +140,4 @@ fn add_to_line(edit arranged: List<List<Hanging>>, index: Size, take hanging: Ha
 
   arranged.grow_to(index + 1, [])
   arranged[index].push(hanging)
-}
-
-fn Hanging.draw(self, edit picture: Picture, rope_row: Int) {
-  claim every glass: Glass {
-    picture.panes(glass) == (old picture).panes(glass) + @panes.of_glass(glass)
-  }
-
-  center = picture.middle() + @offset
-  draw_garment(edit picture, center, rope_row, @garment)
-
-  label_row = rope_row + 1 + @garment.height
-  for at, text in @label {
-    picture.write_centered(center, label_row + at, text, :scenery(:chalk))
-  }
-
-  figures.draw(edit picture, center, label_row + @label.size, @item, @unit)
-}
-
-fn draw_garment(edit picture: Picture, center: Int, rope_row: Int, garment: Garment) {
-  claim every glass: Glass {
-    picture.panes(glass)
-      == (old picture).panes(glass) + garment.panes.count(pane => pane.glass == glass)
-  }
-
-  left = center - garment.width / 2
-  for column in peg_columns(garment) { picture.draw(left + column, rope_row, "╥", :scenery(:peg)) }
-
-  for at, pane in garment.panes {
-    // This keeps the search short.
-    invariant every glass: Glass {
-      picture.panes(glass)
-        == (old picture).panes(glass) + garment.panes[..at].count(done => done.glass == glass)
-    }
-
-    Spot { column, row } = pane.spot
-    picture.set_pane(left + column, rope_row + 1 + row, pane.glass, glow(garment, pane))
-  }
-}
-
-// An item that's too small for a single pane still gets a peg.
-fn peg_columns(garment: Garment) -> [Int; 2] {
-  top = garment.panes.filter(pane => pane.spot.row == 0).map(pane => pane.spot.column)
-  [top.min() else 0, top.max() else 0]
-}
-
-// The light is strongest through the middle of a garment, and no two panes are quite alike.
-fn glow(garment: Garment, pane: Pane) -> Shade {
-  across = (2 * pane.spot.column + 1 - garment.width).abs() * 10 / garment.width
-  down = (2 * pane.spot.row + 1 - garment.height).abs() * 10 / garment.height
-  paints.glass_shade(20 - across - down, pane.spot.column, pane.spot.row)
 }
