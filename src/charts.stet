@@ -29,9 +29,9 @@ pub fn draw(quarrel: Quarrel, asked_width: Width, view: View = View {}) -> Pictu
   spec hanging = view.hanging(quarrel)
   spec turned = view.hanging(swapped)
   proof swapping_hangs_the_same_items(quarrel.items, swapped.items, view)
-  prove are_swapped(hanging.items, turned.items)
+  prove are_swapped(hanging, turned)
   prove scale_for(turned, view.pane) == scale_for(hanging, view.pane)
-  proof swapping_exchanges_the_panes(hanging.items, turned.items, scale_for(hanging, view.pane))
+  proof swapping_exchanges_the_panes(hanging, turned, scale_for(hanging, view.pane))
   mirrors.reflect(chart)
 }
 
@@ -94,36 +94,37 @@ pub proof fn a_unit_changes_no_panes(quarrel: Quarrel, asked_width: Width, view:
 fn opening_for(quarrel: Quarrel) -> agreement.Opening {
   claim is_honest(result, quarrel)
 
-  agreement.opening(quarrel.totals())
+  agreement.opening(quarrels.totals(quarrel.items))
 }
 
 // The one scale of the whole chart.
-fn scale_for(hanging: Quarrel, pane: Scale?) -> Scale {
+fn scale_for(hanging: [Item], pane: Scale?) -> Scale {
   claim if pane is some(asked) { result == asked }
 
   // Otherwise every figure fits, and some figure wouldn't on a finer round scale.
   claim if pane is none {
-    (every item in hanging.items { max(item.left, item.right) <= 100 * result })
-      and any item in hanging.items { scales.is_scale_for(result, max(item.left, item.right)) }
+    (every item in hanging { max(item.left, item.right) <= 100 * result })
+      and any item in hanging { scales.is_scale_for(result, max(item.left, item.right)) }
   }
 
   if pane is some(asked) { return asked }
 
-  higher_figures = hanging.items.map(item => item.higher())
-  scales.choose(higher_figures.max() else panic("a quarrel has an item"))
+  higher_figures = hanging.map(item => item.higher())
+  scales.choose(higher_figures.max() else panic("the view was checked, so something hangs"))
 }
 
 // Each item's panes are in the picture twice: once on a line, and once in the bar.
-spec fn has_all_panes(picture: Picture, quarrel: Quarrel, scale: Scale) -> Bool {
-  every glass: Glass {
-    picture.panes(glass) == 2 * panes_due(quarrel.items, scale, glass)
-  }
+spec fn has_all_panes(picture: Picture, hanging: [Item], scale: Scale) -> Bool {
+  every glass: Glass { picture.panes(glass) == 2 * panes_due(hanging, scale, glass) }
 }
 
 fn lay_out(quarrel: Quarrel, asked_width: Width, view: View) -> Picture {
   claim has_all_panes(result, view.hanging(quarrel), scale_for(view.hanging(quarrel), view.pane))
   claim houses.draw called
-  claim before houses.draw(_, _, opening) { opening == agreement.opening(quarrel.totals()) }
+  claim before houses.draw(_, _, opening) {
+    opening == agreement.opening(quarrels.totals(quarrel.items))
+  }
+
   claim courtyard.draw(
     quarrel: quarrel,
     view: view,
@@ -133,10 +134,10 @@ fn lay_out(quarrel: Quarrel, asked_width: Width, view: View) -> Picture {
   hanging = view.hanging(quarrel)
   scale = scale_for(hanging, view.pane)
   odd_width = asked_width - (1 - asked_width % 2)
-  wash_width = ropes.min_width(hanging.items, view.unit) + 2 * wall_width
-  ground_width = courtyard.min_width(hanging.totals(), view.in_basket(quarrel), view.unit)
+  wash_width = ropes.min_width(hanging, view.unit) + 2 * wall_width
+  ground_width = courtyard.min_width(quarrels.totals(hanging), view.in_basket(quarrel), view.unit)
   width = max(odd_width, max(wash_width, ground_width))
-  laundry = Wash(hanging.items, scale, view.unit, Rope(width - 2 * wall_width))
+  laundry = Wash(hanging, scale, view.unit, Rope(width - 2 * wall_width))
 
   var picture = Picture { width }
   roof_row = houses.draw_sky(edit picture, quarrel)

@@ -63,7 +63,7 @@ fn Request.view(self, quarrel: Quarrel) -> View {
   if @unit is some(name) { view.unit = units.parse(name.text) else panic("it's a unit") }
   if @basket is some(label) and label.text != quarrel.items[0].label { view.basket.add(label.text) }
 
-  highest = view.hanging(quarrel).items.map(item => item.higher()).max() else 0
+  highest = view.hanging(quarrel).map(item => item.higher()).max() else 0
   if @panes is some(count) { view.pane = max(highest.ceil_div(count), 1) }
   view
 }

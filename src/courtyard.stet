@@ -42,13 +42,13 @@ pub fn draw(edit picture: Picture, quarrel: Quarrel, view: View, hung: [Panes], 
   claim every glass: Glass { picture.panes(glass) == 2 * (old picture).panes(glass) }
   claim draw_totals(
     quarrel: quarrel,
-    totals: view.hanging(quarrel).totals(),
+    totals: quarrels.totals(view.hanging(quarrel)),
     unit: view.unit,
   ) called
-  claim Picture.add_paragraph(text: agreement.verdict(quarrel.totals())) called
+  claim Picture.add_paragraph(text: agreement.verdict(quarrels.totals(quarrel.items))) called
   claim Picture.add_paragraph(text: scale_note(view.hanging(quarrel), scale, view.unit)) called
   claim draw_basket(items: view.in_basket(quarrel), unit: view.unit) called
-  claim if warnings.warning(view.hanging(quarrel).items, scale) is some(warning) {
+  claim if warnings.warning(view.hanging(quarrel), scale) is some(warning) {
     Picture.add_paragraph(text: warning) called
   }
 
@@ -57,13 +57,17 @@ pub fn draw(edit picture: Picture, quarrel: Quarrel, view: View, hung: [Panes], 
   _ = picture.add_rows(1, :ground)
 
   hanging = view.hanging(quarrel)
-  totals = hanging.totals()
+  totals = quarrels.totals(hanging)
   draw_totals(edit picture, quarrel, totals, view.unit)
   _ = picture.add_rows(1, :ground)
 
   basket = view.in_basket(quarrel)
   draw_basket(edit picture, basket, view.unit)
-  draw_verdicts(edit picture, quarrel.totals(), if basket.is_empty() { none } else { totals })
+  draw_verdicts(
+    edit picture,
+    quarrels.totals(quarrel.items),
+    if basket.is_empty() { none } else { totals },
+  )
   draw_notes(edit picture, hanging, scale, view.unit)
   _ = picture.add_rows(1, :ground)
 }
@@ -174,23 +178,23 @@ fn draw_verdicts(edit picture: Picture, whole: Split, without_basket: Split?) {
   }
 }
 
-fn draw_notes(edit picture: Picture, hanging: Quarrel, scale: Scale, unit: Unit) {
+fn draw_notes(edit picture: Picture, hanging: [Item], scale: Scale, unit: Unit) {
   claim has_same_panes(picture, old picture)
 
   picture.add_paragraph(scale_note(hanging, scale, unit), :faint, :ground)
-  if warnings.warning(hanging.items, scale) is some(warning) {
+  if warnings.warning(hanging, scale) is some(warning) {
     picture.add_paragraph(warning, :chalk, :ground)
   }
 }
 
-fn scale_note(quarrel: Quarrel, scale: Scale, unit: Unit) -> Text {
+fn scale_note(hanging: [Item], scale: Scale, unit: Unit) -> Text {
   // The sentence ends with one period, which may be the unit's own.
   spec words = "One pane is worth {unit.format(scale)}"
   spec end = words.size + Int(not words.ends_with("."))
   claim result.starts_with(words) and result.size >= end and result.bytes[end - 1] == '.'
   claim result.size == end or result.bytes[end] == ' '
 
-  is_exact = quarrel.items.all(item => item.left % scale == 0 and item.right % scale == 0)
+  is_exact = hanging.all(item => item.left % scale == 0 and item.right % scale == 0)
   rounding = if is_exact { "" } else { " Each color of a garment is rounded to whole panes." }
   worth = unit.format(scale)
   period = if worth.ends_with(".") { "" } else { "." }

@@ -11,7 +11,7 @@ test "the bar is one block, with ruby on the left and blue on the right" (
 }
 
 fn note_for(rows: Str, scale: Scale) -> Text {
-  scale_note(inputs.parse(",Ann,Bob\n{rows}"), scale, :unitless)
+  scale_note(inputs.parse(",Ann,Bob\n{rows}").items, scale, :unitless)
 }
 
 expect note_for("Cat,3,4.5", 500_000) == "One pane is worth 0.5."
@@ -23,5 +23,5 @@ test "the note keeps every period of the unit, and adds one only if there's none
   (name, ending) =
     each(("hrs.", "hrs."), ("sq. ft", "sq. ft."), ("or so...", "or so..."), (".", "."))
   quarrel = inputs.parse(",Ann,Bob\nCat,3,4")
-  expect scale_note(quarrel, 1_000_000, :other(name)) == "One pane is worth 1 {ending}"
+  expect scale_note(quarrel.items, 1_000_000, :other(name)) == "One pane is worth 1 {ending}"
 }

@@ -27,10 +27,10 @@ pub fn Quarrel.swapped(self) -> Quarrel {
 }
 
 // Panics if the figures add up to more than an Amount, which `inputs.parse` refuses.
-pub fn Quarrel.totals(self) -> Split {
-  claim result.ruby == @items.sum(item => max(item.left - item.right, 0))
-  claim result.violet == @items.sum(item => min(item.left, item.right))
-  claim result.blue == @items.sum(item => max(item.right - item.left, 0))
+pub fn totals(items: [Item]) -> Split {
+  claim result.ruby == items.sum(item => max(item.left - item.right, 0))
+  claim result.violet == items.sum(item => min(item.left, item.right))
+  claim result.blue == items.sum(item => max(item.right - item.left, 0))
 
-  amounts.add_up(@items.map(item => item.split())) else panic("the total was checked when read")
+  amounts.add_up(items.map(item => item.split())) else panic("the total was checked when read")
 }

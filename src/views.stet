@@ -8,9 +8,8 @@ import ./units { Unit }
 // line.
 pub data View { pane: Scale? = none, basket: Set<Text> = Set(), unit: Unit = :unitless }
 
-// The part of the quarrel that's on the line. Panics if that's nothing, which `check` refuses.
-pub fn View.hanging(self, quarrel: Quarrel) -> Quarrel {
-  Quarrel { ..quarrel, items: quarrel.items.filter(item => not @basket.has(item.label)) }
+pub fn View.hanging(self, quarrel: Quarrel) -> List<Item> {
+  quarrel.items.filter(item => not @basket.has(item.label))
 }
 
 pub fn View.in_basket(self, quarrel: Quarrel) -> List<Item> {
@@ -19,12 +18,10 @@ pub fn View.in_basket(self, quarrel: Quarrel) -> List<Item> {
 
 // Each item either hangs or is listed, as often as the quarrel has it, and its label says which.
 pub proof fn the_basket_hides_nothing(view: View, quarrel: Quarrel, item: Item) {
-  claim if view.hanging(quarrel) returns hanging {
-    spec given = quarrel.items.count(other => other == item)
-    spec hung = hanging.items.count(other => other == item)
-    spec listed = view.in_basket(quarrel).count(other => other == item)
-    hung + listed == given and if view.basket.has(item.label) { hung == 0 } else { listed == 0 }
-  }
+  spec given = quarrel.items.count(other => other == item)
+  spec hung = view.hanging(quarrel).count(other => other == item)
+  spec listed = view.in_basket(quarrel).count(other => other == item)
+  claim hung + listed == given and if view.basket.has(item.label) { hung == 0 } else { listed == 0 }
 }
 
 pub type Refusal =
@@ -67,10 +64,10 @@ pub fn View.check(self, quarrel: Quarrel) {
 // True if --pane may be that, with the item hanging.
 pub spec fn fits(item: Item, pane: Int) -> Bool { max(item.left, item.right) <= 2000 * pane }
 
-fn check_pane(pane: Scale, hanging: Quarrel) {
-  claim succeeds == every item in hanging.items { fits(item, pane) }
+fn check_pane(pane: Scale, hanging: [Item]) {
+  claim succeeds == every item in hanging { fits(item, pane) }
 
-  highest = hanging.items.max_by(item => item.higher()) else panic("a quarrel has an item")
+  highest = hanging.max_by(item => item.higher()) else panic("something hangs")
   finest = scales.finest(highest.higher())
   if pane < finest {
     fail Refusal.pane_too_small(highest, scales.round_up(finest))
