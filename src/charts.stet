@@ -9,6 +9,7 @@ import ./pictures { Picture }
 import ./quarrels { Item, Quarrel }
 import ./ropes { Rope }
 import ./scales { Scale }
+import ./tallies { Tally, is_honest, scale_for }
 import ./views { View }
 import ./wash { Wash }
 
@@ -33,12 +34,6 @@ pub fn draw(quarrel: Quarrel, asked_width: Width, view: View = View {}) -> Pictu
   prove scale_for(turned, view.pane) == scale_for(hanging, view.pane)
   proof swapping_exchanges_the_panes(hanging, turned, scale_for(hanging, view.pane))
   mirrors.reflect(chart)
-}
-
-// The shutters are only shut if no item has anything shared, and only wide open if all are ties.
-spec fn is_honest(opening: Int, quarrel: Quarrel) -> Bool {
-  (if opening == 0 { quarrel.items.all(item => item.left == 0 or item.right == 0) })
-    and (if opening == agreement.wide_open { quarrel.items.all(item => item.left == item.right) })
 }
 
 spec fn are_swapped(items: [Item], swapped: [Item]) -> Bool {
@@ -90,29 +85,6 @@ pub proof fn a_unit_changes_no_panes(quarrel: Quarrel, asked_width: Width, view:
   }
 }
 
-// The shutters go by the whole quarrel, whatever is in the basket.
-fn opening_for(quarrel: Quarrel) -> agreement.Opening {
-  claim is_honest(result, quarrel)
-
-  agreement.opening(quarrels.totals(quarrel.items))
-}
-
-// The one scale of the whole chart.
-fn scale_for(hanging: [Item], pane: Scale?) -> Scale {
-  claim if pane is some(asked) { result == asked }
-
-  // Otherwise every figure fits, and some figure wouldn't on a finer round scale.
-  claim if pane is none {
-    (every item in hanging { max(item.left, item.right) <= 100 * result })
-      and any item in hanging { scales.is_scale_for(result, max(item.left, item.right)) }
-  }
-
-  if pane is some(asked) { return asked }
-
-  higher_figures = hanging.map(item => item.higher())
-  scales.choose(higher_figures.max() else panic("the view was checked, so something hangs"))
-}
-
 // Each item's panes are in the picture twice: once on a line, and once in the bar.
 spec fn has_all_panes(picture: Picture, hanging: [Item], scale: Scale) -> Bool {
   every glass: Glass { picture.panes(glass) == 2 * panes_due(hanging, scale, glass) }
@@ -125,24 +97,22 @@ fn lay_out(quarrel: Quarrel, asked_width: Width, view: View) -> Picture {
     opening == agreement.opening(quarrels.totals(quarrel.items))
   }
 
-  claim courtyard.draw(
-    quarrel: quarrel,
-    view: view,
-    scale: scale_for(view.hanging(quarrel), view.pane),
-  ) called
+  claim courtyard.draw(quarrel: quarrel, tally: Tally(quarrel, view)) called
 
-  hanging = view.hanging(quarrel)
-  scale = scale_for(hanging, view.pane)
-  odd_width = asked_width - (1 - asked_width % 2)
-  wash_width = ropes.min_width(hanging, view.unit) + 2 * wall_width
-  ground_width = courtyard.min_width(quarrels.totals(hanging), view.in_basket(quarrel), view.unit)
-  width = max(odd_width, max(wash_width, ground_width))
-  laundry = Wash(hanging, scale, view.unit, Rope(width - 2 * wall_width))
+  tally = Tally(quarrel, view)
+  width = chart_width(tally, asked_width)
+  laundry = Wash(tally.hanging, tally.scale, tally.unit, Rope(width - 2 * wall_width))
 
   var picture = Picture { width }
   roof_row = houses.draw_sky(edit picture, quarrel)
   laundry.draw(edit picture)
-  houses.draw(edit picture, roof_row, opening_for(quarrel))
-  courtyard.draw(edit picture, quarrel, view, laundry.panes(), scale)
+  houses.draw(edit picture, roof_row, tally.opening)
+  courtyard.draw(edit picture, quarrel, tally, laundry.panes())
   picture
+}
+
+fn chart_width(tally: Tally, asked_width: Width) -> Int {
+  odd_width = asked_width - (1 - asked_width % 2)
+  wash_width = ropes.min_width(tally.hanging, tally.unit) + 2 * wall_width
+  max(odd_width, max(wash_width, courtyard.min_width(tally)))
 }

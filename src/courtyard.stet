@@ -8,8 +8,8 @@ import ./paints
 import ./pictures { Picture, has_same_panes }
 import ./quarrels { Item, Quarrel }
 import ./scales { Panes, Scale }
+import ./tallies { Tally }
 import ./units { Unit }
-import ./views { View }
 import ./warnings
 
 const ray_rows = 2
@@ -33,22 +33,18 @@ pub fn bar(wash: [Panes], max_width: Int) -> List<Pane> {
   garments.glaze(spots, sum)
 }
 
-pub fn draw(edit picture: Picture, quarrel: Quarrel, view: View, hung: [Panes], scale: Scale) {
+pub fn draw(edit picture: Picture, quarrel: Quarrel, tally: Tally, hung: [Panes]) {
   // `hung` is what's in the picture already, and the bar is that much again.
   proved require every glass: Glass {
     picture.panes(glass) == hung.sum(panes => panes.of_glass(glass))
   }
 
   claim every glass: Glass { picture.panes(glass) == 2 * (old picture).panes(glass) }
-  claim draw_totals(
-    quarrel: quarrel,
-    totals: quarrels.totals(view.hanging(quarrel)),
-    unit: view.unit,
-  ) called
-  claim Picture.add_paragraph(text: agreement.verdict(quarrels.totals(quarrel.items))) called
-  claim Picture.add_paragraph(text: scale_note(view.hanging(quarrel), scale, view.unit)) called
-  claim draw_basket(items: view.in_basket(quarrel), unit: view.unit) called
-  claim if warnings.warning(view.hanging(quarrel), scale) is some(warning) {
+  claim draw_totals(quarrel: quarrel, totals: tally.hanging_totals, unit: tally.unit) called
+  claim Picture.add_paragraph(text: agreement.verdict(tally.whole_totals)) called
+  claim Picture.add_paragraph(text: scale_note(tally.hanging, tally.scale, tally.unit)) called
+  claim draw_basket(items: tally.basket, unit: tally.unit) called
+  claim if warnings.warning(tally.hanging, tally.scale) is some(warning) {
     Picture.add_paragraph(text: warning) called
   }
 
@@ -56,19 +52,12 @@ pub fn draw(edit picture: Picture, quarrel: Quarrel, view: View, hung: [Panes], 
   prove every glass: Glass { picture.panes(glass) == 2 * (old picture).panes(glass) }
   _ = picture.add_rows(1, :ground)
 
-  hanging = view.hanging(quarrel)
-  totals = quarrels.totals(hanging)
-  draw_totals(edit picture, quarrel, totals, view.unit)
+  draw_totals(edit picture, quarrel, tally.hanging_totals, tally.unit)
   _ = picture.add_rows(1, :ground)
 
-  basket = view.in_basket(quarrel)
-  draw_basket(edit picture, basket, view.unit)
-  draw_verdicts(
-    edit picture,
-    quarrels.totals(quarrel.items),
-    if basket.is_empty() { none } else { totals },
-  )
-  draw_notes(edit picture, hanging, scale, view.unit)
+  draw_basket(edit picture, tally.basket, tally.unit)
+  draw_verdicts(edit picture, tally)
+  draw_notes(edit picture, tally)
   _ = picture.add_rows(1, :ground)
 }
 
@@ -100,10 +89,10 @@ fn draw_ray(edit picture: Picture, column: Int, bar_top: Int, glass: Glass) {
 }
 
 // The least odd width of chart that has room for the totals, and for the figures in the basket.
-pub fn min_width(totals: Split, basket: [Item], unit: Unit) -> Int {
-  widest = basket.map(item => figures.width(item, unit)).max() else 0
+pub fn min_width(tally: Tally) -> Int {
+  widest = tally.basket.map(item => figures.width(item, tally.unit)).max() else 0
   var width = widest / 2 * 2 + 1
-  while not totals_fit(totals, unit, width) { width += 2 }
+  while not totals_fit(tally.hanging_totals, tally.unit, width) { width += 2 }
   width
 }
 
@@ -169,20 +158,20 @@ fn draw_basket(edit picture: Picture, items: [Item], unit: Unit) {
   _ = picture.add_rows(1, :ground)
 }
 
-fn draw_verdicts(edit picture: Picture, whole: Split, without_basket: Split?) {
+fn draw_verdicts(edit picture: Picture, tally: Tally) {
   claim has_same_panes(picture, old picture)
 
-  picture.add_paragraph(agreement.verdict(whole), :chalk, :ground)
-  if without_basket is some(totals) {
-    picture.add_paragraph(agreement.verdict_without_basket(totals), :chalk, :ground)
+  picture.add_paragraph(agreement.verdict(tally.whole_totals), :chalk, :ground)
+  if not tally.basket.is_empty() {
+    picture.add_paragraph(agreement.verdict_without_basket(tally.hanging_totals), :chalk, :ground)
   }
 }
 
-fn draw_notes(edit picture: Picture, hanging: [Item], scale: Scale, unit: Unit) {
+fn draw_notes(edit picture: Picture, tally: Tally) {
   claim has_same_panes(picture, old picture)
 
-  picture.add_paragraph(scale_note(hanging, scale, unit), :faint, :ground)
-  if warnings.warning(hanging, scale) is some(warning) {
+  picture.add_paragraph(scale_note(tally.hanging, tally.scale, tally.unit), :faint, :ground)
+  if warnings.warning(tally.hanging, tally.scale) is some(warning) {
     picture.add_paragraph(warning, :chalk, :ground)
   }
 }
