@@ -1,4 +1,6 @@
 // Puts the whole scene together.
+part chart_proofs
+
 import ./agreement
 import ./amounts { Glass }
 import ./areas { panes_due }
@@ -6,7 +8,7 @@ import ./courtyard
 import ./houses { wall_width }
 import ./mirrors
 import ./pictures { Picture }
-import ./quarrels { Item, Quarrel }
+import ./quarrels { Item, Quarrel, are_swapped }
 import ./ropes { Rope }
 import ./scales { Scale }
 import ./tallies { Tally, is_honest, scale_for }
@@ -26,63 +28,8 @@ pub fn draw(quarrel: Quarrel, asked_width: Width, view: View = View {}) -> Pictu
   if quarrel.left <= quarrel.right { return lay_out(quarrel, asked_width, view) }
 
   swapped = quarrel.swapped()
-  chart = lay_out(swapped, asked_width, view)
-  spec hanging = view.hanging(quarrel)
-  spec turned = view.hanging(swapped)
-  proof swapping_hangs_the_same_items(quarrel.items, swapped.items, view)
-  prove are_swapped(hanging, turned)
-  prove scale_for(turned, view.pane) == scale_for(hanging, view.pane)
-  proof swapping_exchanges_the_panes(hanging, turned, scale_for(hanging, view.pane))
-  mirrors.reflect(chart)
-}
-
-spec fn are_swapped(items: [Item], swapped: [Item]) -> Bool {
-  swapped.size == items.size and every at, item in swapped {
-    item.label == items[at].label and item.left == items[at].right and item.right == items[at].left
-  }
-}
-
-proof fn swapping_hangs_the_same_items(items: [Item], swapped: [Item], view: View) {
-  require are_swapped(items, swapped)
-  claim are_swapped(
-    items.filter(item => not view.basket.has(item.label)),
-    swapped.filter(item => not view.basket.has(item.label)),
-  )
-
-  if items.size > 0 {
-    swapping_hangs_the_same_items(items[..items.size - 1], swapped[..items.size - 1], view)
-  }
-}
-
-proof fn swapping_exchanges_the_panes(items: [Item], swapped: [Item], scale: Scale) {
-  require are_swapped(items, swapped)
-  claim panes_due(swapped, scale, :ruby) == panes_due(items, scale, :blue)
-  claim panes_due(swapped, scale, :violet) == panes_due(items, scale, :violet)
-  claim panes_due(swapped, scale, :blue) == panes_due(items, scale, :ruby)
-
-  if items.size > 0 {
-    swapping_exchanges_the_panes(items[..items.size - 1], swapped[..items.size - 1], scale)
-  }
-}
-
-pub proof fn swapping_mirrors_the_chart(quarrel: Quarrel, asked_width: Width, view: View) {
-  claim if draw(quarrel, asked_width, view) returns chart {
-    if draw(quarrel.swapped(), asked_width, view) returns swapped {
-      swapped == mirrors.reflect(chart)
-    }
-  }
-
-  prove quarrel.swapped().swapped() == quarrel
-
-  mirrors.twice_is_the_original()
-}
-
-pub proof fn a_unit_changes_no_panes(quarrel: Quarrel, asked_width: Width, view: View) {
-  claim if draw(quarrel, asked_width, view) returns chart {
-    if draw(quarrel, asked_width, View { ..view, unit: :unitless }) returns plain {
-      every glass: Glass { chart.panes(glass) == plain.panes(glass) }
-    }
-  }
+  proof swapping_exchanges_what_is_due(quarrel, swapped, view)
+  mirrors.reflect(lay_out(swapped, asked_width, view))
 }
 
 // Each item's panes are in the picture twice: once on a line, and once in the bar.

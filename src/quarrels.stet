@@ -14,13 +14,15 @@ pub fn Item.gap(self) -> Int { (@right - @left).abs() }
 pub data Quarrel { title: Text, left: Text, right: Text, items: List<Item> }
   where items.size >= 1, left != right
 
+pub spec fn are_swapped(items: [Item], swapped: [Item]) -> Bool {
+  swapped.size == items.size and every at, item in swapped {
+    item.label == items[at].label and item.left == items[at].right and item.right == items[at].left
+  }
+}
+
 pub fn Quarrel.swapped(self) -> Quarrel {
   claim result.title == @title and result.left == @right and result.right == @left
-  claim result.items.size == @items.size and every at, item in result.items {
-    item.label == @items[at].label
-      and item.left == @items[at].right
-      and item.right == @items[at].left
-  }
+  claim are_swapped(@items, result.items)
 
   items = @items.map(item => Item { label: item.label, left: item.right, right: item.left })
   Quarrel { title: @title, left: @right, right: @left, items }
