@@ -32,7 +32,6 @@ proof fn swapping_exchanges_what_is_due(quarrel: Quarrel, swapped: Quarrel, view
   claim every scale: Scale { are_exchanged(hanging, turned, scale) }
 
   swapping_hangs_the_same_items(quarrel.items, swapped.items, view)
-  prove are_swapped(hanging, turned)
   prove every scale: Scale { are_exchanged(hanging, turned, scale) } by {
     swapping_exchanges_the_panes(hanging, turned, scale)
   }
