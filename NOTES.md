@@ -23,25 +23,18 @@
     that lacks a figure can have too few separators to be noticed, and can still be swallowed.
 
 ## Other rules
-- Agreement is the sum of the lower figures over the sum of the higher ones. The shutters and the
-  percentage use the exact figures, not the rounded panes. All zeros count as complete agreement.
-- A pane is one character cell. Without `--pane`, it's worth the smallest round amount (1, 2, 2.5 or 5
-  times a power of ten) that fits the largest hanging figure in 100 panes. The chart says what it's
-  worth, and if it rounded. An amount is a whole number of millionths, so the finest round amounts are
-  1, 2, 5 and 10 of those.
-- Each color of a garment is rounded alone, to the nearest pane, and half a pane rounds up. The bar is
-  those very panes, so it can stray from the exact totals under it.
+- All zeros count as complete agreement.
+- An amount is a whole number of millionths, so the finest round amounts are 1, 2, 5 and 10 of those.
+- Each color of a garment is rounded alone, and half a pane rounds up.
 - Up to 24 panes make a sock, up to 67 a shirt, and more a sheet. An item too small for a pane is a
   bare peg with its label and figures.
 - A sheet of over 101 panes has about three times as many columns as rows, if there's room. Its room is
   the rope, less the 6 columns that it needs to hang to one side, unless it's a tie. It hangs as much
   nearer the middle as its width needs, and doesn't draw the items on other lines in with it.
-- Items are hung widest gap first, each on the first line with room. Along a line, a wider gap is
-  farther from the middle, whichever sides the two are on, but the distance isn't to scale. Long
-  figures draw the other items in. Something of even width is centered half a column off its place.
-  Ties each need a line's middle.
+- Items are hung widest gap first. Along a line, a wider gap is farther from the middle even if the two
+  are on opposite sides, but the distance isn't to scale. Long figures draw the other items in. Something
+  of even width is centered half a column off its place. Ties each need a line's middle.
 - The bar grows thicker as the wash grows, and its last column may be short.
-- The chart fills the terminal from 60 up to 120 columns, or 80 in a pipe, less one if that's even.
 - `--basket` and `--unit` take the next argument, even if it begins with a dash.
 - Labels wrap at 12 columns, and a word is only broken past 21. Control characters show as U+FFFD.
 - The separator is whichever one comes between two figures, so the words may have the others in them.
@@ -49,6 +42,9 @@
 - The two names have to differ. Two numbers such as `1e3` are a forgotten heading, in spite of the letter.
   So are two keycap emoji, such as 1️⃣ and 2️⃣, which have digits and no letter.
 - The higher figures may add up to a trillion at most, basket included, so that the sums stay exact.
-- Only the first mistake is reported, in this order: a malformed option, such as `--pane 0`; the input;
-  the first basket label that matches nothing; nothing left hanging; a pane that's too small.
+- Only the first mistake is reported, in this order: a malformed option, such as `--pane 0`, with a bad
+  unit last among those; the input; the first basket label that matches nothing; nothing left hanging; a
+  pane that's too small.
+- In the input, text that isn't UTF-8 comes first, and then broken CSV, unless a quote has run on above
+  it. The other mistakes go by their lines, and a sum that's too large comes last.
 - `-` as the file reads standard input even from a terminal, and never falls back to the sample.

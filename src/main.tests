@@ -1,6 +1,6 @@
 // These tests run the real main on a simulated machine.
 import server/scenarios { CommandResult, run_command, start_command, write_file }
-import ./commands { chores, with_tool }
+import ./commands { chores, output, with_tool }
 
 const saved_charts: [(Str, Str)] = embed "../test/charts/"
 
@@ -64,6 +64,14 @@ test "draws the sample when asked, or when there's no input, and then says so" w
     expect run_command("-").exit_code == 1
     expect run_command("chores.csv --sample").exit_code == 2
   })
+}
+
+const readme: Str = embed "../README.md"
+
+test "the example in README.md prints the chart that's shown there" with scenarios {
+  (input, arguments) = ("Chores,Ann,Bob\nDishes,30,25\nThe cat,4,10\n", "--plain --width 60")
+  expect readme.contains("printf '{input.replace("\n", "\\n")}' | tmp/main {arguments}\n")
+  expect readme.contains("```text\n{output(arguments, input).trim_chars("\n")}\n```")
 }
 
 // ---- Color, and swapping the neighbors
